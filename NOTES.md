@@ -1,0 +1,25 @@
+# Notes
+
+## Open questions
+1. **Which formula gives the mod?** SPEC.md has none. The program uses the usual split-rating one,
+   `(actual primary + weighted excess + ballast) / (expected losses + ballast)`, where the weighted
+   excess is `weight × actual excess + (1 − weight) × expected excess`. It has no cap on a loss or
+   on the mod, and no discount for medical-only claims.
+2. **Do the split point, weight and ballast differ between employers?** Each is one required option
+   for the whole run. A bureau that picks them by an employer's size has to rate each size band in
+   a run of its own.
+3. **Can a policy have several valuation dates?** SPEC.md says both "dates" and "date". Here a
+   policy has one in each run, and every policy in the file counts toward its employer's mod.
+4. **Which is "last" of two different valuations of a claim on one day?** Neither: the run is
+   refused, since choosing by row order would let a re-sorted file change a mod.
+5. **Does "long-lived" mean that the store outlives a run?** Here it's loaded once, answers every
+   policy's query, and saves nothing. The analyst's files are the record.
+
+## Rules that must always hold
+1. A claim counts at its last valuation on or before its policy's valuation date, never a later one.
+2. No claim goes missing or counts twice. One with no valuation by that date is left out and listed.
+3. A loss's primary part is the smaller of the loss and the split point, and primary plus excess is
+   the loss, to the cent.
+4. The same query against the same history gives the same values, whatever the order of the rows.
+5. An employer's mod comes from exactly the losses on its worksheet.
+6. Larger losses never earn a lower mod, and an employer with no losses never gets one above 1.00.
