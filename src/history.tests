@@ -1,0 +1,95 @@
+// These tests call the real Rust store.
+import ./helpers { Day, date }
+
+fn valued(claim_id: Str, day: Str, value: Cents) -> Valuation {
+  Valuation { claim_id, valued_on: date(day), value }
+}
+
+fn value_as_of(store: Store, claim_id: Str, day: Str) -> Cents? {
+  store.values_as_of([claim_id], date(day))[0]?.value
+}
+
+test "a claim's value is its last valuation on or before the date" {
+  store = Histories.load([
+    valued("a", "2026-07-01", 900),
+    valued("a", "2025-03-01", 500),
+    valued("b", "2025-06-01", 7),
+    valued("a", "2026-01-01", 200),
+  ])
+  expect value_as_of(store, "a", "2025-02-28") is none
+  expect value_as_of(store, "a", "2025-03-01") == 500
+  expect value_as_of(store, "a", "2025-12-31") == 500
+  expect value_as_of(store, "a", "2026-01-01") == 200
+  expect value_as_of(store, "a", "2026-06-30") == 200
+  expect value_as_of(store, "a", "9999-12-31") == 900
+  expect value_as_of(store, "unknown", "9999-12-31") is none
+}
+
+test "an empty store has no values" {
+  store = Histories.load([])
+  expect value_as_of(store, "a", "2026-01-01") is none
+  expect store.values_as_of([], date("2026-01-01")).is_empty()
+}
+
+test "an exact repeat is accepted, and the earliest conflict is reported" {
+  a = valued("a", "2026-01-01", 1)
+  b = valued("b", "2026-01-01", 2)
+  expect value_as_of(Histories.load([a, b, a]), "a", "2026-01-01") == 1
+  expect Histories.load([
+    a,
+    b,
+    b,
+    Valuation { ..b, value: 3 },
+    Valuation { ..a, value: 3 },
+  ]) fails Conflict { first: 1, second: 3 }
+}
+
+type ClaimName = a | b | c
+
+fn contradicts(one: Valuation, other: Valuation) -> Bool {
+  one.claim_id == other.claim_id and one.valued_on == other.valued_on and one.value != other.value
+}
+
+fn valuations_of(rows: [(ClaimName, Day, Cents)]) -> List<Valuation> {
+  rows.map(((name, day, value)) => valued(name.name, day.text, value))
+}
+
+test "every query matches a plain search, again and in any order of loading" (
+  rows: List<(ClaimName, Day, Cents)>,
+) {
+  var valuations = List<Valuation>()
+  for valuation in valuations_of(rows) {
+    if not valuations.any(kept => contradicts(kept, valuation)) { valuations.push(valuation) }
+  }
+
+  store = Histories.load(valuations)
+  reversed_store = Histories.load(valuations.reversed())
+  claim_ids: List<Text> = ["c", "a", "unknown", "b", "a"]
+  for day in Day.all + Day.all.reversed() {
+    as_of = date(day.text)
+    expected = claim_ids.map(id => {
+      known = valuations.filter(each => each.claim_id == id and each.valued_on <= as_of)
+      known.sorted_by(each => each.valued_on).pop()
+    })
+
+    expect store.values_as_of(claim_ids, as_of) == expected
+    expect reversed_store.values_as_of(claim_ids, as_of) == expected
+  }
+}
+
+test "a load fails only at the first row that contradicts an earlier one" (
+  rows: List<(ClaimName, Day, Cents)>,
+) {
+  valuations = valuations_of(rows)
+  var expected: Conflict? = none
+  for second, valuation in valuations {
+    if valuations[..second].find_where(each => contradicts(each, valuation)) is some(first) {
+      expected = Conflict { first, second }
+      break
+    }
+  }
+
+  var reported: Conflict? = none
+  _ = Histories.load(valuations) catch conflict { reported = conflict }
+  expect reported == expected
+}

@@ -1,0 +1,3 @@
+// Amounts of money, which are always whole cents.
+
+pub type Cents = Int where 0 <= it
