@@ -1,0 +1,101 @@
+// The split-rating formula, which turns actual and expected losses into a mod.
+import ./losses { Losses }
+import ./money { Cents }
+
+pub type Fraction = Decimal(4)
+pub type Weight = Fraction where 0 <= it <= 1
+
+// The figures that the bureau's rating plan sets.
+pub data Plan {
+  split_point: Cents,
+  weight: Weight,  // How far the employer's own excess losses count, in place of the expected ones.
+  ballast: Cents,  // Added to both sides of the ratio, which draws a small employer's toward 1.
+}
+
+// The mod, with the steps that a worksheet shows. Sums of amounts may not fit in Cents.
+pub data Modification {
+  weighted_excess: Cents,
+  numerator: i128,
+  denominator: i128,
+  hundredths: i128,
+}
+
+// There are no expected losses and no ballast, so the ratio would divide by zero.
+pub data NothingExpected {}
+
+const weight_scale = 10_000  // The units in a Weight of 1.
+
+// Says whether `rounded` is the whole number nearest to the ratio, with a half going up.
+pub spec fn is_rounded(rounded: Int, numerator: Int, denominator: Int) -> Bool {
+  (2 * rounded - 1) * denominator <= 2 * numerator < (2 * rounded + 1) * denominator
+}
+
+// The formula, as NOTES.md gives it.
+pub spec fn follows_formula(
+  mod: Modification,
+  actual: Losses,
+  expected: Losses,
+  plan: Plan,
+) -> Bool {
+  weight = plan.weight.units
+  is_rounded(
+    mod.weighted_excess,
+    weight * actual.excess + (10_000 - weight) * expected.excess,
+    10_000,
+  )
+    and mod.numerator == actual.primary + mod.weighted_excess + plan.ballast
+    and mod.denominator == expected.total + plan.ballast
+    and is_rounded(mod.hundredths, 100 * mod.numerator, mod.denominator)
+}
+
+pub fn modification(actual: Losses, expected: Losses, plan: Plan) -> Modification {
+  claim fails == (expected.total == 0 and plan.ballast == 0)
+  claim if succeeds { follows_formula(result, actual, expected, plan) }
+
+  // Losses that are no worse than expected never bring a surcharge, and ones that are no better
+  // never bring a discount.
+  claim if succeeds and actual.primary <= expected.primary and actual.excess <= expected.excess {
+    result.hundredths <= 100
+  }
+
+  claim if succeeds and actual.primary >= expected.primary and actual.excess >= expected.excess {
+    result.hundredths >= 100
+  }
+
+  denominator = i128(expected.total) + plan.ballast
+  if denominator == 0 { fail NothingExpected {} }
+
+  weighted_excess = weigh(actual.excess, expected.excess, plan.weight)
+  numerator = i128(actual.primary) + weighted_excess + plan.ballast
+  Modification {
+    weighted_excess,
+    numerator,
+    denominator,
+    hundredths: divide_half_up(100 * numerator, denominator),
+  }
+}
+
+// The two shares are rounded together. Rounded apart, they could add a cent to equal amounts.
+fn weigh(actual: Cents, expected: Cents, weight: Weight) -> Cents {
+  scaled = i128(actual) * weight.units + i128(expected) * (weight_scale - weight.units)
+  Cents(divide_half_up(scaled, weight_scale))
+}
+
+fn divide_half_up(numerator: i128, denominator: i128) -> i128 {
+  require numerator >= 0, denominator > 0
+  claim is_rounded(result, numerator, denominator)
+
+  (2 * numerator + denominator) / (2 * denominator)
+}
+
+pub proof fn larger_losses_never_lower_the_mod(
+  smaller: Losses,
+  larger: Losses,
+  expected: Losses,
+  plan: Plan,
+) {
+  require smaller.primary <= larger.primary, smaller.excess <= larger.excess
+  require expected.total > 0 or plan.ballast > 0
+  claim modification(smaller, expected, plan).hundredths
+    <= modification(larger, expected, plan).hundredths
+}

@@ -1,0 +1,41 @@
+const plan = Plan { split_point: 1_850_000, weight: 0.2, ballast: 3_000_000 }
+const full_weight = Plan { split_point: 0, weight: 1, ballast: 0 }
+
+test "a mod worked by hand" {
+  actual = Losses.of_parts(2_300_000, 4_150_000)
+  expected = Losses.of_parts(1_500_000, 3_500_000)
+  expect modification(actual, expected, plan) == Modification {
+    weighted_excess: 3_630_000,
+    numerator: 8_930_000,
+    denominator: 8_000_000,
+    hundredths: 112,
+  }
+
+  expect modification(Losses.zero(), expected, plan).hundredths == 73  // It's exactly 0.725.
+  expect modification(expected, expected, plan).hundredths == 100
+}
+
+test "a half rounds up, and anything less rounds down" {
+  expected = Losses.of_parts(100_000, 0)
+  expect modification(Losses.of_parts(100_499, 0), expected, full_weight).hundredths == 100
+  expect modification(Losses.of_parts(100_500, 0), expected, full_weight).hundredths == 101
+  expect weigh(1, 0, 0.4999) == 0
+  expect weigh(1, 0, 0.5) == 1
+  expect weigh(1, 1, 0.5) == 1
+}
+
+test "the largest amounts don't overflow" {
+  most = Int.max_value()
+  largest = Losses.of_parts(0, most)
+  expect modification(largest, Losses.of_parts(1, 0), full_weight).hundredths == i128(most) * 100
+  expect modification(Losses.of_parts(most, 0), largest, Plan {
+    ..plan,
+    weight: 0,
+    ballast: most,
+  }).hundredths == 150
+}
+
+test "there's no mod without expected losses or ballast" {
+  expect modification(Losses.zero(), Losses.zero(), full_weight) fails NothingExpected {}
+  expect modification(Losses.zero(), Losses.zero(), plan).hundredths == 100
+}
