@@ -30,7 +30,22 @@ pub fn Losses.of_parts(primary: Cents, excess: Cents) -> Losses {
   Losses { total, primary, excess }
 }
 
-pub fn Losses.plus(self, other: Losses) -> Losses {
+pub spec fn is_sum(sum: Losses, items: [Losses]) -> Bool {
+  sum.total == items.sum(item => item.total)
+    and sum.primary == items.sum(item => item.primary)
+    and sum.excess == items.sum(item => item.excess)
+}
+
+pub fn Losses.sum(items: [Losses]) -> Losses {
+  claim fails == (items.sum(item => item.total) > Int.max_value())
+  claim if succeeds { is_sum(result, items) }
+
+  var sum = Losses.zero()
+  for item in items { sum = sum.plus(item) }
+  sum
+}
+
+fn Losses.plus(self, other: Losses) -> Losses {
   claim fails == (@total + other.total > Int.max_value())
   claim if succeeds {
     result.primary == @primary + other.primary and result.excess == @excess + other.excess

@@ -1,0 +1,101 @@
+// Rates an employer, from its claims' values as frozen at each policy's valuation date.
+import time { Date }
+import ./formula { Modification, Plan }
+import ./history { Histories, Store, Valuation }
+import ./losses { Losses, is_sum }
+import ./money { Cents }
+
+pub data Employer { id: Text, policies: List<Policy> }
+pub data Policy { id: Text, valuation_date: Date, expected: Losses, claim_ids: List<Text> }
+
+// A claim is left out, and has no loss, if it had no valuation by its policy's valuation date.
+pub data FrozenClaim { id: Text, loss: Loss? }
+pub data Loss { valued_on: Date, parts: Losses }
+
+pub data FrozenPolicy {
+  id: Text,
+  valuation_date: Date,
+  expected: Losses,
+  claims: List<FrozenClaim>,
+  actual: Losses,
+}
+
+pub data Rating {
+  employer_id: Text,
+  policies: List<FrozenPolicy>,
+  actual: Losses,
+  expected: Losses,
+  modification: Modification,
+}
+
+pub fn rate(employer: Employer, store: Store, plan: Plan) -> Rating {
+  claim if succeeds {
+    result.employer_id == employer.id
+      and result.policies.size == employer.policies.size
+      and every at, policy in employer.policies {
+        is_frozen(result.policies[at], policy, plan.split_point)
+      }
+  }
+
+  claim if succeeds {
+    is_sum(result.actual, result.policies.map(policy => policy.actual))
+      and is_sum(result.expected, result.policies.map(policy => policy.expected))
+      and formula.follows_formula(result.modification, result.actual, result.expected, plan)
+  }
+
+  policies = employer.policies.map(policy => freeze(policy, store, plan.split_point))
+  actual = Losses.sum(policies.map(policy => policy.actual))
+  expected = Losses.sum(policies.map(policy => policy.expected))
+  modification = formula.modification(actual, expected, plan)
+  Rating { employer_id: employer.id, policies, actual, expected, modification }
+}
+
+// The policy has each of its claims once, none at a later valuation, and totals that add them up.
+spec fn is_frozen(frozen: FrozenPolicy, policy: Policy, split_point: Int) -> Bool {
+  frozen.id == policy.id
+    and frozen.valuation_date == policy.valuation_date
+    and frozen.expected == policy.expected
+    and frozen.claims.size == policy.claim_ids.size
+    and every at, each in frozen.claims { each.id == policy.claim_ids[at] }
+    and every each in frozen.claims {
+      if each.loss is some(loss) {
+        loss.valued_on <= policy.valuation_date
+          and loss.parts.primary == min(loss.parts.total, split_point)
+      }
+    }
+    and is_sum(frozen.actual, frozen.claims.filter_map(each => each.loss?.parts))
+}
+
+fn freeze(policy: Policy, store: Store, split_point: Cents) -> FrozenPolicy {
+  claim if succeeds { is_frozen(result, policy, split_point) }
+
+  // The store is asked about this policy's claims and date, and its answers are used as they are.
+  claim if succeeds {
+    last Histories.values_as_of(_, claim_ids, date) returned answers
+      and claim_ids == policy.claim_ids
+      and date == policy.valuation_date
+      and every at, each in result.claims { matches_answer(each.loss, answers[at]) }
+  }
+
+  valuations = store.values_as_of(policy.claim_ids, policy.valuation_date)
+  claims = List.filled_by(valuations.size, at => FrozenClaim {
+    id: policy.claim_ids[at],
+    loss: valuations[at].map(valuation => loss_at(valuation, split_point)),
+  })
+
+  FrozenPolicy {
+    id: policy.id,
+    valuation_date: policy.valuation_date,
+    expected: policy.expected,
+    actual: Losses.sum(claims.filter_map(each => each.loss?.parts)),
+    claims,
+  }
+}
+
+spec fn matches_answer(loss: Loss?, answer: Valuation?) -> Bool {
+  loss?.valued_on == answer?.valued_on and loss?.parts.total == answer?.value
+}
+
+fn loss_at(valuation: Valuation, split_point: Cents) -> Loss {
+  Loss { valued_on: valuation.valued_on, parts: Losses.split(valuation.value, split_point) }
+}

@@ -1,0 +1,54 @@
+import sim
+import tasks
+import ./helpers { date }
+
+const plan = Plan { split_point: 500, weight: 0.5, ballast: 1000 }
+
+fn valued(claim_id: Str, day: Str, value: Cents) -> Valuation {
+  Valuation { claim_id, valued_on: date(day), value }
+}
+
+fn policy(id: Str, day: Str, take claim_ids: List<Text>) -> Policy {
+  Policy { id, valuation_date: date(day), expected: Losses.of_parts(200, 300), claim_ids }
+}
+
+test "each policy's claims are frozen at its own date" {
+  store = Histories.load([
+    valued("a", "2025-01-01", 400),
+    valued("a", "2026-01-01", 9000),
+    valued("b", "2025-07-02", 9000),
+    valued("c", "2025-01-01", 100),
+    valued("c", "2026-01-01", 800),
+  ])
+  policies: List<Policy> = [policy("p", "2025-07-01", ["a", "b"]), policy("q", "2026-07-01", ["c"])]
+  rating = rate(Employer { id: "acme", policies }, store, plan)
+  expect rating.policies.flat_map(each => each.claims) == [
+    FrozenClaim {
+      id: "a",
+      loss: Loss { valued_on: date("2025-01-01"), parts: Losses.of_parts(400, 0) },
+    },
+    FrozenClaim { id: "b", loss: none },
+    FrozenClaim {
+      id: "c",
+      loss: Loss { valued_on: date("2026-01-01"), parts: Losses.of_parts(500, 300) },
+    },
+  ]
+  expect rating.actual == Losses.of_parts(900, 300)
+  expect rating.expected == Losses.of_parts(400, 600)
+  expect rating.modification.hundredths == 118  // (900 + 450 + 1000) / (1000 + 1000)
+}
+
+test "a wrong answer from the store stops the rating" {
+  sim.allow_panics(1)
+  answer: List<Valuation?> = match each(0..3) {
+    0 => [valued("a", "2025-07-02", 1)]  // It's a day too late.
+    1 => [valued("b", "2025-07-01", 1)]  // It's another claim's.
+    else => []
+  }
+
+  employer = Employer { id: "acme", policies: [policy("p", "2025-07-01", ["a"])] }
+  Histories.values_as_of.answer_next(answer)
+  expect tasks.isolated(() => rate(employer, Histories.load([]), plan)) fails tasks.StopReport {
+    ..,
+  }
+}
