@@ -1,0 +1,49 @@
+import ./helpers { date }
+
+const header = "claim,date,value_cents\n"
+
+// Returns the rows with their line numbers.
+fn read_valuations(text: Str) -> List<(Int, ValuationRow)> {
+  var found = List<(Int, ValuationRow)>()
+  for_each<ValuationRow>(:valuations, text, (row, line) => found.push((line, row)))
+  found
+}
+
+fn problem_in(text: Str) -> Text {
+  _ = read_valuations(text) catch problem { return "{problem.line}: {problem.message}" }
+  "none"
+}
+
+test "a spreadsheet's export is read, with its columns in any order" {
+  text = "\u{feff}Value_Cents, note, Claim ,date\r\n,,,\r\n\r\n 120 ,\"a, b\", c1 , 2026-01-31\r\n"
+  expect read_valuations(text) == [
+    (
+      4,
+      ValuationRow {
+        claim_id: "c1",
+        date: date("2026-01-31"),
+        value_cents: WrittenCents { cents: 120 },
+      },
+    ),
+  ]
+  expect read_valuations(header).is_empty()
+}
+
+test "a file without its columns is refused, even if it has no rows" {
+  expect problem_in("") == "1: there's no column named claim"
+  expect problem_in("claim,date,value\n") == "1: there's no column named value_cents"
+}
+
+test "a bad row is refused, with its line" {
+  expect problem_in("{header}c,2026-01-31,1\nc,2026-01-31,1500.00\n")
+    == "3: value_cents: must be whole cents, in digits alone, and below 2^63"
+  expect problem_in("{header}{each("", " ", "c\u{a0}")},2026-01-31,1\n")
+    == "2: claim: can't be blank, or begin or end with a space"
+  expect problem_in("{header}c,2026-01-31,1,500\n")
+    == "2: a row has a different number of cells than the header"
+}
+
+test "a date that's impossible or ambiguous is refused" {
+  day = each("", "2026-02-29", "01/02/2026", "26-01-02", "2026-01-31T23:00:00-05:00", "46000")
+  expect problem_in("{header}c,{day},1\n") == "2: date: must be a date, such as 2026-01-02"
+}
