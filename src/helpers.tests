@@ -14,3 +14,9 @@ pub table Day | text: Str {
   january_2   | "2026-01-02"
   latest      | "9999-12-31"
 }
+
+pub const policies_header =
+  "policy,employer,valuation_date,expected_primary_cents,expected_excess_cents\n"
+
+pub const claims_header = "claim,policy\n"
+pub const valuations_header = "claim,date,value_cents\n"

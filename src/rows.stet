@@ -9,6 +9,10 @@ pub type Source = policies | claims | valuations
 // Something in a file that stops the run.
 pub data Problem { source: Source, line: Int, message: Text }
 
+pub fn Problem.new(source: Source, line: Int, take message: Text) -> Problem {
+  Problem { source, line, message }
+}
+
 // Plain spaces around a cell are dropped before this is tested. Any other kind, such as a no-break
 // space, would split one employer into two that look alike.
 pub type Id = Text
@@ -40,7 +44,7 @@ pub fn for_each<Row: csv.Csv + Owned>(
     reader.rename_columns(name => name.trim().lower_ascii())
     for name in csv.column_names<Row>() {
       if not reader.names.has(name) {
-        fail Problem { source, line: reader.line, message: "there's no column named {name}" }
+        fail Problem(source, reader.line, "there's no column named {name}")
       }
     }
 
@@ -51,12 +55,8 @@ pub fn for_each<Row: csv.Csv + Owned>(
     }
   } catch e {
     fail match e {
-      csv.ParseError(bad) => Problem { source, line: bad.line, message: "{bad.kind.message()}" }
-      csv.RecordError(bad) => Problem {
-        source,
-        line: bad.line,
-        message: "{bad.column}: {bad.message}",
-      }
+      csv.ParseError(bad) => Problem(source, bad.line, "{bad.kind.message()}")
+      csv.RecordError(bad) => Problem(source, bad.line, "{bad.column}: {bad.message}")
       Problem(problem) => problem
     }
   }

@@ -1,6 +1,4 @@
-import ./helpers { date }
-
-const header = "claim,date,value_cents\n"
+import ./helpers { date, valuations_header }
 
 // Returns the rows with their line numbers.
 fn read_valuations(text: Str) -> List<(Int, ValuationRow)> {
@@ -26,7 +24,7 @@ test "a spreadsheet's export is read, with its columns in any order" {
       },
     ),
   ]
-  expect read_valuations(header).is_empty()
+  expect read_valuations(valuations_header).is_empty()
 }
 
 test "a file without its columns is refused, even if it has no rows" {
@@ -35,15 +33,16 @@ test "a file without its columns is refused, even if it has no rows" {
 }
 
 test "a bad row is refused, with its line" {
-  expect problem_in("{header}c,2026-01-31,1\nc,2026-01-31,1500.00\n")
+  expect problem_in("{valuations_header}c,2026-01-31,1\nc,2026-01-31,1500.00\n")
     == "3: value_cents: must be whole cents, in digits alone, and below 2^63"
-  expect problem_in("{header}{each("", " ", "c\u{a0}")},2026-01-31,1\n")
+  expect problem_in("{valuations_header}{each("", " ", "c\u{a0}")},2026-01-31,1\n")
     == "2: claim: can't be blank, or begin or end with a space"
-  expect problem_in("{header}c,2026-01-31,1,500\n")
+  expect problem_in("{valuations_header}c,2026-01-31,1,500\n")
     == "2: a row has a different number of cells than the header"
 }
 
 test "a date that's impossible or ambiguous is refused" {
   day = each("", "2026-02-29", "01/02/2026", "26-01-02", "2026-01-31T23:00:00-05:00", "46000")
-  expect problem_in("{header}c,{day},1\n") == "2: date: must be a date, such as 2026-01-02"
+  expect problem_in("{valuations_header}c,{day},1\n")
+    == "2: date: must be a date, such as 2026-01-02"
 }
