@@ -1,0 +1,92 @@
+// Lays out an employer's rating so that an analyst can check it by hand.
+import printf { replace_control_chars }
+import unicode
+import ./formula { Fraction, Plan }
+import ./losses { Losses }
+import ./rating { FrozenPolicy, Rating }
+
+pub fn format(rating: Rating, plan: Plan) -> Text {
+  var sections: List<Text> = [heading(rating, plan)]
+  for policy in rating.policies { sections.push(policy_section(policy)) }
+  sections.push("All policies\n" + loss_table([], rating.actual, rating.expected))
+  sections.push(calculation(rating, plan))
+  sections.join("\n")
+}
+
+fn heading(rating: Rating, plan: Plan) -> Text {
+  employer = replace_control_chars(rating.employer_id)
+  mod = two_places(rating.modification.hundredths)
+  """
+    Employer {employer}: modification {mod}
+    Amounts are in dollars. The split point is {two_places(plan.split_point)}.
+
+    """
+}
+
+fn policy_section(policy: FrozenPolicy) -> Text {
+  var counted = List<List<Text>>(), left_out = ""
+  for each in policy.claims {
+    if each.loss is some(loss) {
+      counted.push(loss_row(each.id, "{loss.valued_on}", loss.parts))
+    } else {
+      left_out.add("    {replace_control_chars(each.id)}\n")
+    }
+  }
+
+  var section = "Policy {replace_control_chars(policy.id)}, valued as of {policy.valuation_date}\n"
+  section.add(loss_table(counted, policy.actual, policy.expected))
+  if not left_out.is_empty() {
+    section.add("  Left out, with no valuation by {policy.valuation_date}:\n{left_out}")
+  }
+
+  section
+}
+
+fn loss_table(take claims: List<List<Text>>, actual: Losses, expected: Losses) -> Text {
+  var rows: List<List<Text>> = if claims.is_empty() {
+    [["", "", "Loss", "Primary", "Excess"]]
+  } else {
+    [["  Claim", "Valued on", "Loss", "Primary", "Excess"]]
+  }
+
+  rows.append(claims)
+  rows.push(loss_row("Actual", "", actual))
+  rows.push(loss_row("Expected", "", expected))
+  unicode.format_table(rows, [:left, :left, :right, :right, :right])
+}
+
+fn loss_row(label: Str, valued_on: Str, losses: Losses) -> List<Text> {
+  [
+    "  {label}",
+    valued_on,
+    two_places(losses.total),
+    two_places(losses.primary),
+    two_places(losses.excess),
+  ]
+}
+
+fn calculation(rating: Rating, plan: Plan) -> Text {
+  mod = rating.modification
+  own_share = share(plan.weight, rating.actual.excess)
+  expected_share = share(1 - plan.weight, rating.expected.excess)
+  rows: List<List<Text>> = [
+    ["  Actual primary", two_places(rating.actual.primary)],
+    ["  Weighted excess", two_places(mod.weighted_excess), "{own_share} + {expected_share}"],
+    ["  Ballast", two_places(plan.ballast)],
+    ["  Adjusted actual", two_places(mod.numerator), "the sum of those three"],
+    ["  Adjusted expected", two_places(mod.denominator), "expected loss + ballast"],
+    ["  Modification", two_places(mod.hundredths), "adjusted actual / adjusted expected"],
+  ]
+  "Calculation\n" + unicode.format_table(rows, [:left, :right, :left])
+}
+
+fn share(weight: Fraction, cents: Int) -> Text {
+  "{weight.text().without_trailing_zeros()} x {two_places(cents)}"
+}
+
+// Shows cents as dollars, or a mod's hundredths as a factor. A Decimal is too narrow for the sums.
+fn two_places(hundredths: i128) -> Text {
+  require hundredths >= 0
+
+  "{hundredths / 100}.{Int(hundredths % 100).zero_pad(2)}".with_commas()
+}

@@ -1,0 +1,63 @@
+import ./book { Book }
+import ./helpers { claims_header, policies_header, valuations_header }
+import ./rating as ratings
+
+fn worksheet_of(policies: Str, claims: Str, valuations: Str) -> Text {
+  plan = Plan { split_point: 500, weight: 0.25, ballast: 1000 }
+  book =
+    Book.read(policies_header + policies, claims_header + claims, valuations_header + valuations)
+  format(ratings.rate(book.employers[0], book.store, plan), plan)
+}
+
+test "every cent is shown" {
+  expect two_places(0) == "0.00"
+  expect two_places(5) == "0.05"
+  expect two_places(100_010) == "1,000.10"
+  expect two_places(i128(Int.max_value()) * 2) == "184,467,440,737,095,516.14"
+}
+
+test "a worksheet shows the losses, the claims left out and the calculation" {
+  sheet = worksheet_of(
+    "p,Acme,2026-07-01,200,400\n",
+    "a,p\nb,p\nc,p\nd,p\n",
+    "a,2026-07-01,1300\nb,2026-07-02,9\nc,2026-01-01,0\n",
+  )
+  expect sheet == """
+    Employer Acme: modification 1.25
+    Amounts are in dollars. The split point is 5.00.
+
+    Policy p, valued as of 2026-07-01
+      Claim     Valued on    Loss  Primary  Excess
+      a         2026-07-01  13.00     5.00    8.00
+      c         2026-01-01   0.00     0.00    0.00
+      Actual                13.00     5.00    8.00
+      Expected               6.00     2.00    4.00
+      Left out, with no valuation by 2026-07-01:
+        b
+        d
+
+    All policies
+                   Loss  Primary  Excess
+      Actual      13.00     5.00    8.00
+      Expected     6.00     2.00    4.00
+
+    Calculation
+      Actual primary      5.00
+      Weighted excess     5.00  0.25 x 8.00 + 0.75 x 4.00
+      Ballast            10.00
+      Adjusted actual    20.00  the sum of those three
+      Adjusted expected  16.00  expected loss + ballast
+      Modification        1.25  adjusted actual / adjusted expected
+
+    """
+}
+
+test "an id can't add a line to a worksheet" {
+  sheet = worksheet_of(
+    "\"p\nforged\",\"e\nforged\",2026-07-01,1,1\n",
+    "\"a\nforged\",\"p\nforged\"\n\"b\nforged\",\"p\nforged\"\n",
+    "\"a\nforged\",2026-01-01,1\n",
+  )
+  expect sheet.count("\u{fffd}forged") == 4
+  expect not sheet.contains("\nforged")
+}
