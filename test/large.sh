@@ -1,0 +1,26 @@
+#!/bin/sh
+# Rates a large book with the built program, $PROGRAM: ten claims for each employer, and five
+# valuations for each claim, latest first. EMPLOYERS sets its size.
+set -eu
+employers=${EMPLOYERS:-20000}
+
+awk -v employers="$employers" 'BEGIN {
+  print "policy,employer,valuation_date,expected_primary_cents,expected_excess_cents" > "p.csv"
+  print "claim,policy" > "c.csv"
+  print "claim,date,value_cents" > "v.csv"
+  for (e = 0; e < employers; e++) {
+    printf "P%d,E%d,2024-06-30,1000000,1000000\n", e, e > "p.csv"
+    for (c = 0; c < 10; c++) printf "C%d-%d,P%d\n", e, c, e > "c.csv"
+  }
+  # Each employer has one claim that is first valued a day too late.
+  for (year = 5; year >= 1; year--) for (e = 0; e < employers; e++) for (c = 0; c < 10; c++) {
+    printf "C%d-%d,%d-07-01,%d\n", e, c, (c == 0 ? 2023 : 2020) + year, year * 100000 > "v.csv"
+  }
+}'
+
+"$PROGRAM" p.csv c.csv v.csv --split-point 200000 --weight 0.5 --ballast 500000 > out
+
+# Nine claims count at 3,000 dollars, so the mod is (18,000 + 9,500 + 5,000) / (20,000 + 5,000).
+test "$(grep -c '^Employer .*: modification 1\.30$' out)" = "$employers"
+test "$(grep -c ' 2023-07-01 *3,000\.00 *2,000\.00 *1,000\.00$' out)" = "$((employers * 9))"
+test "$(grep -c '^    C[0-9]*-0$' out)" = "$employers"
