@@ -23,3 +23,17 @@
 4. The same query against the same history gives the same values, whatever the order of the rows.
 5. An employer's mod comes from exactly the losses on its worksheet.
 6. Larger losses never earn a lower mod, and an employer with no losses never gets one above 1.00.
+
+## Other rules
+- A policy or a claim that's listed twice is refused. A claim's id is unique across all policies.
+- A claim whose policy isn't listed is refused, and so is a valuation whose claim isn't.
+- A valuation that's repeated exactly counts once. Two values for one claim and day are refused even
+  if the day is after the policy's valuation date.
+- A claim valued at zero counts, and isn't listed as left out. A negative amount is refused, and so is
+  an amount or an employer's total of 2^63 cents or more.
+- An employer with no expected losses can't be rated with a ballast of zero, and the run is refused.
+- Today's date plays no part, so a valuation date in the future takes the latest value in the file.
+- Ids are case-sensitive, and spaces around a cell are dropped. An id that begins or ends with another
+  kind of space is refused. A control character in an id is shown as U+FFFD.
+- Columns may be in any order and their names in any case. Other columns and blank rows are ignored.
+- Employers and claims are sorted by id, byte by byte, and policies by valuation date and then id.
