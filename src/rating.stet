@@ -43,6 +43,14 @@ pub fn rate(employer: Employer, store: Store, plan: Plan) -> Rating {
       and formula.follows_formula(result.modification, result.actual, result.expected, plan)
   }
 
+  claim if succeeds {
+    every policy in result.policies {
+      any Histories.values_as_of(_, claim_ids, date) returned answers {
+        uses_answers(policy, claim_ids, date, answers)
+      }
+    }
+  }
+
   policies = employer.policies.map(policy => freeze(policy, store, plan.split_point))
   actual = Losses.sum(policies.map(policy => policy.actual))
   expected = Losses.sum(policies.map(policy => policy.expected))
@@ -66,15 +74,28 @@ spec fn is_frozen(frozen: FrozenPolicy, policy: Policy, split_point: Int) -> Boo
     and is_sum(frozen.actual, frozen.claims.filter_map(each => each.loss?.parts))
 }
 
+// The store was asked about this policy's claims and date, and its answers are used as they are.
+spec fn uses_answers(
+  frozen: FrozenPolicy,
+  claim_ids: [Text],
+  date: Date,
+  answers: [Valuation?],
+) -> Bool {
+  date == frozen.valuation_date
+    and frozen.claims.size == claim_ids.size == answers.size
+    and every at, each in frozen.claims {
+      each.id == claim_ids[at]
+        and each.loss?.valued_on == answers[at]?.valued_on
+        and each.loss?.parts.total == answers[at]?.value
+    }
+}
+
 fn freeze(policy: Policy, store: Store, split_point: Cents) -> FrozenPolicy {
   claim if succeeds { is_frozen(result, policy, split_point) }
 
-  // The store is asked about this policy's claims and date, and its answers are used as they are.
   claim if succeeds {
     last Histories.values_as_of(_, claim_ids, date) returned answers
-      and claim_ids == policy.claim_ids
-      and date == policy.valuation_date
-      and every at, each in result.claims { matches_answer(each.loss, answers[at]) }
+      and uses_answers(result, claim_ids, date, answers)
   }
 
   valuations = store.values_as_of(policy.claim_ids, policy.valuation_date)
@@ -90,10 +111,6 @@ fn freeze(policy: Policy, store: Store, split_point: Cents) -> FrozenPolicy {
     actual: Losses.sum(claims.filter_map(each => each.loss?.parts)),
     claims,
   }
-}
-
-spec fn matches_answer(loss: Loss?, answer: Valuation?) -> Bool {
-  loss?.valued_on == answer?.valued_on and loss?.parts.total == answer?.value
 }
 
 fn loss_at(valuation: Valuation, split_point: Cents) -> Loss {
