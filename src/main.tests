@@ -2,6 +2,7 @@
 import random
 import server/scenarios { CommandResult, run_command, start_command }
 import ./helpers { Day, claims_header, policies_header, valuations_header }
+import ./model { Amount, ModelClaim, ModelPlan, ModelPolicy, claim_id, policy_id }
 import ./rows
 
 const files = "p.csv c.csv v.csv"
@@ -92,94 +93,17 @@ test "a reader that goes away ends the tool with 141" with scenarios {
   })
 }
 
-// A plain model of the spec, which shares no code with the program. A generated row's position
-// gives its id.
-type Firm = acme | zinc
-data ModelPolicy { firm: Firm, day: Day, primary: u16, excess: u16, claims: List<ModelClaim> }
-data ModelClaim { history: Map<Day, u16> }
-data ModelPlan { split_point: u16, percent: Percent, ballast: Ballast }
-type Percent = Int where 0 <= it <= 100
-type Ballast = Int where 1 <= it <= 100_000  // A ballast of zero has its own test.
-
-fn dollars(cents: Int) -> Text { "{(cents / 100).with_commas()}.{(cents % 100).zero_pad(2)}" }
-
-fn amounts(primary: Int, excess: Int) -> Text {
-  "{dollars(primary + excess)} {dollars(primary)} {dollars(excess)}"
-}
-
-fn nearest(numerator: Int, denominator: Int) -> Int {
-  numerator / denominator + Int(2 * (numerator % denominator) >= denominator)
-}
-
-fn policy_id(at: Int) -> Text { "p{at.zero_pad(4)}" }
-fn claim_id(policy_at: Int, at: Int) -> Text { "c{policy_at}-{at.zero_pad(4)}" }
-
-// Returns the lines that one employer's worksheet should have about itself, its policies, its
-// claims and their totals.
-fn model_lines(firm: Firm, policies: [ModelPolicy], plan: ModelPlan) -> List<Text> {
-  var lines = List<Text>(), primary = 0, excess = 0, expected_primary = 0, expected_excess = 0
-  for day in Day.all {
-    for policy_at, policy in policies {
-      if policy.firm != firm or policy.day != day { continue }
-      lines.push("Policy {policy_id(policy_at)}, valued as of {day.text}")
-      var left_out = List<Text>(), own_primary = 0, own_excess = 0
-      for at, each in policy.claims {
-        some(valued_on) = Day.all[..Int(day) + 1].last_where(
-          known => each.history.has(known)
-        ) else {
-          left_out.push(claim_id(policy_at, at))
-          continue
-        }
-
-        loss = Int(each.history.get(valued_on) else panic("it was just found"))
-        over = max(loss - plan.split_point, 0)
-        lines.push("{claim_id(policy_at, at)} {valued_on.text} {amounts(loss - over, over)}")
-        own_primary += loss - over
-        own_excess += over
-      }
-
-      lines.push("Actual {amounts(own_primary, own_excess)}")
-      lines.push("Expected {amounts(policy.primary, policy.excess)}")
-      if not left_out.is_empty() { lines.push("Left out, with no valuation by {day.text}:") }
-      lines.append(left_out)
-      primary += own_primary
-      excess += own_excess
-      expected_primary += policy.primary
-      expected_excess += policy.excess
-    }
-  }
-
-  if lines.is_empty() { return lines }
-  weighted = nearest(plan.percent * excess + (100 - plan.percent) * expected_excess, 100)
-  mod = nearest(
-    100 * (primary + weighted + plan.ballast),
-    expected_primary + expected_excess + plan.ballast,
-  )
-  lines.insert(0, "Employer {firm.name}: modification {dollars(mod)}")
-  lines.push("Actual {amounts(primary, excess)}")
-  lines.push("Expected {amounts(expected_primary, expected_excess)}")
-  lines
-}
-
-// Drops the padding, the headings and the calculation, which worksheet.tests covers.
-fn modeled_part(output: Str) -> List<Text> {
-  lines = output.lines().map(line => line.words().list().join(" "))
-  lines.filter(line => {
-    ["Employer", "Policy", "c", "Actual", "Expected", "Left"].any(start => line.starts_with(start))
-      and not line.starts_with("Actual primary")
-  })
-}
-
 // Writes the three files, with their rows in an order that the seed picks.
 fn write_book(policies: [ModelPolicy], seed: u8) {
   var policy_rows = List<Text>(), claim_rows = List<Text>(), valuation_rows = List<Text>()
   for policy_at, policy in policies {
     id = policy_id(policy_at)
-    policy_rows.push("{id},{policy.firm.name},{policy.day.text},{policy.primary},{policy.excess}")
+    expected = "{policy.primary.cents()},{policy.excess.cents()}"
+    policy_rows.push("{id},{policy.firm.name},{policy.day.text},{expected}")
     for at, each in policy.claims {
       claim_rows.push("{claim_id(policy_at, at)},{id}")
       for day, value in each.history {
-        valuation_rows.push("{claim_id(policy_at, at)},{day.text},{value}")
+        valuation_rows.push("{claim_id(policy_at, at)},{day.text},{value.cents()}")
       }
     }
   }
@@ -193,21 +117,57 @@ fn write_book(policies: [ModelPolicy], seed: u8) {
   scenarios.write_file("v.csv", valuations_header + valuation_rows.join("\n"))
 }
 
+fn compare_with_model(policies: [ModelPolicy], plan: ModelPlan, seeds: (u8, u8)) {
+  amounts = "--split-point {plan.split_point.cents()} --ballast {plan.ballast.cents()}"
+  command = "{files} {amounts} --weight {model.fraction(plan.weight)}"
+  with_rows("", "", "", () => {
+    write_book(policies, seeds.0)
+    outcome = run_command(command)
+    expect CommandResult { ..outcome, stdout: model.without_padding(outcome.stdout) }
+      == model.outcome(policies, plan)
+
+    write_book(policies, seeds.1)
+    expect run_command(command) == outcome
+  })
+}
+
 test "the worksheets match a plain model, whatever the order of the rows" (
   policies: List<ModelPolicy>,
   plan: ModelPlan,
   seeds: (u8, u8),
 ) with scenarios {
-  command = "{files} --split-point {plan.split_point} --weight {dollars(plan.percent)} --ballast {plan.ballast}"
-  with_rows("", "", "", () => {
-    write_book(policies, seeds.0)
-    outcome = run_command(command)
-    expect outcome.exit_code == 0 and outcome.stderr == ""
-    expect modeled_part(outcome.stdout)
-      == Firm.all.flat_map(firm => model_lines(firm, policies, plan))
+  compare_with_model(policies, plan, seeds)
+}
 
-    write_book(policies, seeds.1)
-    expect run_command(command) == outcome
+test "the worksheets match the model at every size of amount" with scenarios {
+  zeros = each(0..=12)
+  amount = List.filled_by(5, at => Amount { leading: u16(65_431 - 9_973 * at), zeros, plus: 7 })
+  claims = amount[..3].map(value => ModelClaim { history: Map.of_pairs([(Day.new_year, value)]) })
+  policy = ModelPolicy {
+    firm: :acme,
+    day: :new_year,
+    primary: amount[3],
+    excess: amount[4],
+    claims,
+  }
+
+  plan = ModelPlan { split_point: amount[1], weight: 1234, ballast: amount[0] }
+  compare_with_model([policy], plan, (0, 1))
+}
+
+test "the largest amounts are rated to the cent" with scenarios {
+  most = Int.max_value()
+  with_rows("p,acme,2026-07-01,1,{most - 1}\n", "a,p\n", "a,2026-01-01,{most}\n", () => {
+    outcome = run_command("{files} --split-point {most - 1} --weight 0.0001 --ballast {most}")
+    expect outcome.exit_code == 0
+    expect model.without_padding(outcome.stdout).lines().last_items(6) == [
+      "Actual primary 92,233,720,368,547,758.06",
+      "Weighted excess 92,224,496,996,510,903.28 0.0001 x 0.01 + 0.9999 x 92,233,720,368,547,758.06",
+      "Ballast 92,233,720,368,547,758.07",
+      "Adjusted actual 276,691,937,733,606,419.41 the sum of those three",
+      "Adjusted expected 184,467,440,737,095,516.14 expected loss + ballast",
+      "Modification 1.50 adjusted actual / adjusted expected",
+    ]
   })
 }
 
