@@ -15,6 +15,50 @@ pub table Day | text: Str {
   latest      | "9999-12-31"
 }
 
+// Different ids that would be taken for one another by code that ignored case, punctuation, spaces,
+// accents or leading zeros, or that looked at only one end.
+pub const look_alike_ids: List<Text> = [
+  "a",
+  "A",
+  "aA",
+  "Aa",
+  "aa",
+  "a a",
+  "a  a",
+  "a\u{a0}a",
+  "a-a",
+  "a_a",
+  "a.a",
+  "a,a",
+  "a\"a",
+  "\"a\"",
+  "'a",
+  "#a",
+  "1",
+  "01",
+  "1.0",
+  "+1",
+  "10",
+  "9",
+  "e",
+  "\u{e9}",
+  "\u{c9}",
+  "e\u{301}",
+  "\u{ff45}",
+  "\u{1d41e}",
+  "Acme Tools",
+  "Acme Tools, Inc.",
+  "Acme Tools of Ohio",
+  "Acme Tools of Oregon",
+  "x".repeat(300) + "1",
+  "x".repeat(300) + "2",
+  "1" + "x".repeat(300),
+  "2" + "x".repeat(300),
+  "claim",
+  "policy",
+  "Actual",
+]
+
 pub const policies_header =
   "policy,employer,valuation_date,expected_primary_cents,expected_excess_cents\n"
 

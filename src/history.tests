@@ -1,5 +1,6 @@
 // These tests call the real Rust store.
-import ./helpers { Day, date }
+import random
+import ./helpers { Day, date, look_alike_ids }
 
 fn valued(claim_id: Str, day: Str, value: Cents) -> Valuation {
   Valuation { claim_id, valued_on: date(day), value }
@@ -42,6 +43,37 @@ test "an exact repeat is accepted, and the earliest conflict is reported" {
     Valuation { ..b, value: 3 },
     Valuation { ..a, value: 3 },
   ]) fails Conflict { first: 1, second: 3 }
+}
+
+test "a claim never gets the value of one whose id looks like its own" {
+  day = "2026-01-01"
+  valuations = List.filled_by(look_alike_ids.size, at => valued(look_alike_ids[at], day, at))
+  answers: List<Valuation?> = valuations.map(valuation => some(valuation))
+  expect Histories.load(valuations).values_as_of(look_alike_ids, date(day)) == answers
+
+  // A claim that has no valuations mustn't fall back on another's either.
+  for at, id in look_alike_ids {
+    others = valuations[..at] + valuations[at + 1..]
+    expect value_as_of(Histories.load(others), id, day) is none
+  }
+}
+
+// A generated history has at most seven days. This one crosses a leap day and two new years.
+test "a long history gives the right value on every day" {
+  days = date("2023-12-01").through(date("2026-01-31"))
+  valuations = List.filled_by(days.size, at => Valuation {
+    claim_id: "a",
+    valued_on: days[at],
+    value: at * 7919 % 1000,
+  })
+
+  var loaded = List.filled_by(days.size / 2, at => valuations[2 * at])
+  var rng = random.new(1)
+  rng.shuffle(edit loaded)
+  store = Histories.load(loaded)
+  for at, day in days[..2 * loaded.size] {
+    expect store.values_as_of(["a"], day)[0] == valuations[at - at % 2]
+  }
 }
 
 type ClaimName = a | b | c

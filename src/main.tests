@@ -1,8 +1,8 @@
 // These tests run the real main and the real Rust store on a simulated machine.
 import random
 import server/scenarios { CommandResult, run_command, start_command }
-import ./helpers { Day, claims_header, policies_header, valuations_header }
-import ./model { Amount, ModelClaim, ModelPlan, ModelPolicy, claim_id, policy_id }
+import ./helpers { Day, claims_header, look_alike_ids, policies_header, valuations_header }
+import ./model { Amount, ModelClaim, ModelPlan, ModelPolicy }
 import ./rows
 
 const files = "p.csv c.csv v.csv"
@@ -93,22 +93,25 @@ test "a reader that goes away ends the tool with 141" with scenarios {
   })
 }
 
-// Writes the three files, with their rows in an order that the seed picks.
+fn quoted(id: Str) -> Text { "\"{id.replace("\"", "\"\"")}\"" }
+
+// Writes the three files. The seed picks the order of the rows, and which valuations are repeated.
 fn write_book(policies: [ModelPolicy], seed: u8) {
   var policy_rows = List<Text>(), claim_rows = List<Text>(), valuation_rows = List<Text>()
-  for policy_at, policy in policies {
-    id = policy_id(policy_at)
-    expected = "{policy.primary.cents()},{policy.excess.cents()}"
-    policy_rows.push("{id},{policy.firm.name},{policy.day.text},{expected}")
-    for at, each in policy.claims {
-      claim_rows.push("{claim_id(policy_at, at)},{id}")
+  var rng = random.new(seed)
+  for policy in policies {
+    ids = "{quoted(policy.id)},{quoted(policy.employer)}"
+    policy_rows.push("{ids},{policy.day.text},{policy.primary.cents()},{policy.excess.cents()}")
+    for each in policy.claims {
+      claim_rows.push("{quoted(each.id)},{quoted(policy.id)}")
       for day, value in each.history {
-        valuation_rows.push("{claim_id(policy_at, at)},{day.text},{value.cents()}")
+        row = "{quoted(each.id)},{day.text},{value.cents()}"
+        if rng.below(4) == 0 { valuation_rows.push(row) }
+        valuation_rows.push(row)
       }
     }
   }
 
-  var rng = random.new(seed)
   rng.shuffle(edit policy_rows)
   rng.shuffle(edit claim_rows)
   rng.shuffle(edit valuation_rows)
@@ -131,24 +134,93 @@ fn compare_with_model(policies: [ModelPolicy], plan: ModelPlan, seeds: (u8, u8))
   })
 }
 
+// A generated policy, which has no ids yet.
+data Draft {
+  employer: EmployerNumber,
+  day: Day,
+  primary: Amount,
+  excess: Amount,
+  histories: List<Map<Day, Amount>>,
+}
+
+type EmployerNumber = Int where 0 <= it <= 4  // With so few, policies often share one.
+
+// Gives each number a different id, and neighbors ones that look alike.
+fn nth_id(number: Int) -> Text {
+  id = look_alike_ids[number % look_alike_ids.size]
+  round = number / look_alike_ids.size
+  if round == 0 { id } else { "{id}/{round}" }
+}
+
+// Employers, policies and claims all draw on the same ids, from the given one on.
+fn with_ids(drafts: [Draft], first_id: Int) -> List<ModelPolicy> {
+  var policies = List<ModelPolicy>(), next_claim = first_id
+  for at, draft in drafts {
+    policies.push(ModelPolicy {
+      id: nth_id(first_id + at),
+      employer: nth_id(first_id + draft.employer),
+      day: draft.day,
+      primary: draft.primary,
+      excess: draft.excess,
+      claims: List.filled_by(draft.histories.size, own => ModelClaim {
+        id: nth_id(next_claim + own),
+        history: draft.histories[own],
+      }),
+    })
+
+    next_claim += draft.histories.size
+  }
+
+  policies
+}
+
 test "the worksheets match a plain model, whatever the order of the rows" (
-  policies: List<ModelPolicy>,
+  drafts: List<Draft>,
+  first_id: u8,
   plan: ModelPlan,
   seeds: (u8, u8),
 ) with scenarios {
-  compare_with_model(policies, plan, seeds)
+  compare_with_model(with_ids(drafts, Int(first_id) % look_alike_ids.size), plan, seeds)
+}
+
+fn valued_once(id: Str, value: Amount) -> ModelClaim {
+  ModelClaim { id, history: Map.of_pairs([(Day.new_year, value)]) }
+}
+
+// Each id is an employer, a policy and a claim. They're tried apart, and then gathered under one
+// employer or one policy, where their order shows.
+test "ids that look alike are never mixed up" with scenarios {
+  var policies = List.filled_by(look_alike_ids.size, at => {
+    id = look_alike_ids[at]
+    amount = Amount { leading: u16(at + 1), zeros: 3 }
+    claims: List<ModelClaim> = [valued_once(id, amount)]
+    ModelPolicy { id, employer: id, day: :new_year, primary: amount, excess: amount, claims }
+  })
+
+  match each(0..3) {
+    0 => {}
+    1 => for edit policy in policies { policy.employer = "a" }
+    else => policies = [ModelPolicy { ..policies[0], claims: policies.flat_map(one => one.claims) }]
+  }
+
+  amount = Amount { leading: 20_000 }
+  compare_with_model(
+    policies,
+    ModelPlan { split_point: amount, weight: 1, ballast: amount },
+    (0, 1),
+  )
 }
 
 test "the worksheets match the model at every size of amount" with scenarios {
   zeros = each(0..=12)
   amount = List.filled_by(5, at => Amount { leading: u16(65_431 - 9_973 * at), zeros, plus: 7 })
-  claims = amount[..3].map(value => ModelClaim { history: Map.of_pairs([(Day.new_year, value)]) })
   policy = ModelPolicy {
-    firm: :acme,
+    id: "p",
+    employer: "acme",
     day: :new_year,
     primary: amount[3],
     excess: amount[4],
-    claims,
+    claims: List.filled_by(3, at => valued_once("c{at}", amount[at])),
   }
 
   plan = ModelPlan { split_point: amount[1], weight: 1234, ballast: amount[0] }

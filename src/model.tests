@@ -1,19 +1,17 @@
-// A plain model of the whole command, which shares no code with the program. A generated row's
-// position gives its id.
+// A plain model of the whole command, which shares no code with the program.
 import server/scenarios { CommandResult }
 import ./helpers { Day }
 
-pub type Firm = acme | zinc
-
 pub data ModelPolicy {
-  firm: Firm,
+  id: Text,
+  employer: Text,
   day: Day,
   primary: Amount,
   excess: Amount,
   claims: List<ModelClaim>,
 }
 
-pub data ModelClaim { history: Map<Day, Amount> }
+pub data ModelClaim { id: Text, history: Map<Day, Amount> }
 pub data ModelPlan { split_point: Amount, weight: TenThousandths, ballast: Amount }
 pub type TenThousandths = Int where 0 <= it <= 10_000
 
@@ -51,29 +49,26 @@ fn nearest(numerator: i128, denominator: i128) -> i128 {
   numerator / denominator + Int(2 * (numerator % denominator) >= denominator)
 }
 
-pub fn policy_id(at: Int) -> Text { "p{at.zero_pad(4)}" }
-pub fn claim_id(policy_at: Int, at: Int) -> Text { "c{policy_at}-{at.zero_pad(4)}" }
-
 data Section { lines: List<Text>, actual: Sums, expected: Sums }
 
-fn policy_section(policy_at: Int, policy: ModelPolicy, split_point: Int) -> Section {
+fn policy_section(policy: ModelPolicy, split_point: Int) -> Section {
   var counted = List<Text>(), left_out = List<Text>(), actual = Sums {}
-  for at, each in policy.claims {
+  for each in policy.claims.sorted_by(each => each.id.bytes) {
     days = Day.all[..Int(policy.day) + 1]
     some(valued_on) = days.last_where(day => each.history.has(day)) else {
-      left_out.push(claim_id(policy_at, at))
+      left_out.push(each.id)
       continue
     }
 
     loss = (each.history.get(valued_on) else panic("it was just found")).cents()
     over = max(loss - split_point, 0)
     parts = Sums { primary: loss - over, excess: over }
-    counted.push("{claim_id(policy_at, at)} {valued_on.text} {parts.cells()}")
+    counted.push("{each.id} {valued_on.text} {parts.cells()}")
     actual = actual.plus(parts)
   }
 
   expected = Sums { primary: policy.primary.cents(), excess: policy.excess.cents() }
-  var lines: List<Text> = ["Policy {policy_id(policy_at)}, valued as of {policy.day.text}"]
+  var lines: List<Text> = ["Policy {policy.id}, valued as of {policy.day.text}"]
   lines.push("{if counted.is_empty() { "" } else { "Claim Valued on " }}Loss Primary Excess")
   lines.append(counted)
   lines.append(["Actual {actual.cells()}", "Expected {expected.cells()}"])
@@ -129,29 +124,24 @@ fn worksheet(employer: Str, sections: [Section], plan: ModelPlan) -> Text {
     """
 }
 
-// Returns what the command should do, apart from the spaces that line up its columns.
+// Returns what the command should do, as `without_padding` leaves it.
 pub fn outcome(policies: [ModelPolicy], plan: ModelPlan) -> CommandResult {
-  var sheets = List<Text>()
-  for firm in Firm.all {
-    var sections = List<Section>()
-    for day in Day.all {
-      for at, policy in policies {
-        if policy.firm == firm and policy.day == day {
-          sections.push(policy_section(at, policy, plan.split_point.cents()))
-        }
-      }
-    }
-
-    if sections.is_empty() { continue }
-    sheet = worksheet(firm.name, sections, plan) catch e {
-      stderr = "mods: employer {firm.name} can't be rated: {e.reason}\n"
+  var employers = List<Text>(), sheets = List<Text>()
+  for policy in policies { employers.push_unique(policy.employer) }
+  for employer in employers.sorted_by(id => id.bytes) {
+    own = policies.filter(policy => policy.employer == employer)
+    sections = own
+      .sorted_by(policy => (Int(policy.day), policy.id.bytes))
+      .map(policy => policy_section(policy, plan.split_point.cents()))
+    sheet = worksheet(employer, sections, plan) catch e {
+      stderr = "mods: employer {employer} can't be rated: {e.reason}\n"
       return CommandResult { exit_code: 1, stderr }
     }
 
     sheets.push(sheet)
   }
 
-  CommandResult { stdout: sheets.join("\n{"=".repeat(72)}\n\n") }
+  CommandResult { stdout: without_padding(sheets.join("\n{"=".repeat(72)}\n\n")) }
 }
 
 pub fn without_padding(output: Str) -> Text {
