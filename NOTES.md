@@ -34,6 +34,6 @@
 - An employer with no expected losses can't be rated with a ballast of zero, and the run is refused.
 - Today's date plays no part, so a valuation date in the future takes the latest value in the file.
 - Ids are case-sensitive, and spaces around a cell are dropped. An id that begins or ends with another
-  kind of space is refused. A control character in an id is shown as U+FFFD.
+  kind of space is refused. A control character or a direction mark in an id is shown as U+FFFD.
 - Columns may be in any order and their names in any case. Other columns and blank rows are ignored.
 - Employers and claims are sorted by id, byte by byte, and policies by valuation date and then id.

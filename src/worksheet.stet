@@ -27,7 +27,7 @@ fn policy_section(policy: FrozenPolicy) -> Text {
   var counted = List<List<Text>>(), left_out = ""
   for each in policy.claims {
     if each.loss is some(loss) {
-      counted.push(loss_row(each.id, "{loss.valued_on}", loss.parts))
+      counted.push(loss_row(replace_control_chars(each.id), "{loss.valued_on}", loss.parts))
     } else {
       left_out.add("    {replace_control_chars(each.id)}\n")
     }
