@@ -36,4 +36,6 @@
 - Ids are case-sensitive, and spaces around a cell are dropped. An id that begins or ends with another
   kind of space is refused. A control character or a direction mark in an id is shown as U+FFFD.
 - Columns may be in any order and their names in any case. Other columns and blank rows are ignored.
+- A file that isn't a regular table is refused. Apart from empty lines, the header comes first, names
+  no column twice, and has as many cells as every row, even a blank one.
 - Employers and claims are sorted by id, byte by byte, and policies by valuation date and then id.

@@ -32,6 +32,23 @@ test "a file without its columns is refused, even if it has no rows" {
   expect problem_in("claim,date,value\n") == "1: there's no column named value_cents"
 }
 
+test "a name that's on two columns is refused, so neither is picked silently" {
+  expect problem_in("claim,date,value_cents,{each("value_cents", " Value_Cents", "note,note")}\n")
+    == "1: two columns have the same name"
+}
+
+test "a row is skipped only if every cell is blank" {
+  expect read_valuations("{valuations_header}\n , ,\t\n").is_empty()
+  (row, column) = each(("c,,", "date"), (",2026-01-31,", "claim"), (",,1", "claim"))
+  expect problem_in("{valuations_header}{row}\n").starts_with("2: {column}: ")
+  expect problem_in("{valuations_header}c,2026-01-31,\n").starts_with("2: value_cents: ")
+}
+
+test "a row of the wrong length is refused, even if it's blank" {
+  expect problem_in("{valuations_header}{each("c,2026-01-31", " ", ",")}\n")
+    == "2: a row has a different number of cells than the header"
+}
+
 test "a bad row is refused, with its line" {
   expect problem_in("{valuations_header}c,2026-01-31,1\nc,2026-01-31,1500.00\n")
     == "3: value_cents: must be whole cents, in digits alone, and below 2^63"
