@@ -1,5 +1,6 @@
 // Joins the three files into a book of employers and a store of valuations. It refuses any row that
 // doesn't join up, since a mistyped id would otherwise drop a loss or count one twice.
+import csv
 import ./history { Histories, Store, Valuation }
 import ./losses { Losses }
 import ./rating { Employer, Policy }
@@ -11,10 +12,27 @@ pub type Book { pub readonly employers: List<Employer>, pub readonly store: Stor
 type ListedPolicy { line: Int, employer_id: Text, policy: Policy }
 
 pub fn Book.read(policies: Str, claims: Str, valuations: Str) -> Book {
+  // The store is loaded once, with every valuation just as it was read.
+  claim before Histories.load(loaded) { are_valuation_rows(loaded) }
+  claim if succeeds {
+    Histories.load.calls.size == 1
+      and any Histories.load(_) returned store { identical(store, result.store) }
+  }
+
   var listed = read_policies(policies)
   claim_lines = add_claims(claims, edit listed)
   store = load_store(valuations, claim_lines)
   Book { employers: group_by_employer(listed), store }
+}
+
+spec fn are_valuation_rows(valuations: [Valuation]) -> Bool {
+  calls = csv.Reader.decode<ValuationRow>.calls
+  valuations.size == calls.size and every at, call in calls {
+    call.result is some(row)
+      and valuations[at].claim_id == row.claim_id
+      and valuations[at].valued_on == row.date
+      and valuations[at].value == row.value_cents.cents
+  }
 }
 
 fn read_policies(text: Str) -> Map<Text, ListedPolicy> {
