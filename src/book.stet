@@ -19,10 +19,45 @@ pub fn Book.read(policies: Str, claims: Str, valuations: Str) -> Book {
       and any Histories.load(_) returned store { identical(store, result.store) }
   }
 
+  // Each policy's row is in the book once, as it was read, and the book has no other policies.
+  claim if succeeds {
+    every csv.Reader.decode<PolicyRow>(_) returned row {
+      policy_count(result.employers, row.policy) == 1
+    }
+  }
+
+  claim if succeeds {
+    every employer in result.employers {
+      every policy in employer.policies {
+        every csv.Reader.decode<PolicyRow>(_) returned row {
+          if row.policy == policy.id { is_policy_row(employer.id, policy, row) }
+        } and any csv.Reader.decode<PolicyRow>(_) returned row { row.policy == policy.id }
+      }
+    }
+  }
+
+  // No employer is split in two, or is there without a policy.
+  claim if succeeds {
+    result.employers.all_distinct(employer => employer.id)
+      and every employer in result.employers { employer.policies.size > 0 }
+  }
+
   var listed = read_policies(policies)
   claim_lines = add_claims(claims, edit listed)
   store = load_store(valuations, claim_lines)
   Book { employers: group_by_employer(listed), store }
+}
+
+spec fn policy_count(employers: [Employer], id: Text) -> Int {
+  employers.sum(employer => employer.policies.count(policy => policy.id == id))
+}
+
+spec fn is_policy_row(employer_id: Text, policy: Policy, row: PolicyRow) -> Bool {
+  employer_id == row.employer
+    and policy.id == row.policy
+    and policy.valuation_date == row.valuation_date
+    and policy.expected.primary == row.expected_primary_cents.cents
+    and policy.expected.excess == row.expected_excess_cents.cents
 }
 
 spec fn are_valuation_rows(valuations: [Valuation]) -> Bool {
@@ -36,6 +71,22 @@ spec fn are_valuation_rows(valuations: [Valuation]) -> Bool {
 }
 
 fn read_policies(text: Str) -> Map<Text, ListedPolicy> {
+  claim if succeeds {
+    every csv.Reader.decode<PolicyRow>(_) returned row {
+      result.get(row.policy) is some(found) and is_policy_row(found.employer_id, found.policy, row)
+    }
+  }
+
+  claim if succeeds {
+    every id, found in result { found.policy.id == id and found.policy.claim_ids.is_empty() }
+  }
+
+  claim if succeeds {
+    every id, _ in result {
+      any csv.Reader.decode<PolicyRow>(_) returned row { row.policy == id }
+    }
+  }
+
   var listed = Map<Text, ListedPolicy>()
   rows.for_each<PolicyRow>(:policies, text, (row, line) => {
     if listed.get(row.policy) is some(earlier) {
@@ -57,6 +108,11 @@ fn read_policies(text: Str) -> Map<Text, ListedPolicy> {
 
 // Adds each claim to its policy, and returns the line that each is on.
 fn add_claims(text: Str, edit policies: Map<Text, ListedPolicy>) -> Map<Text, Int> {
+  claim every id: Text { policies.has(id) == (old policies).has(id) }
+  claim every id, now in policies {
+    (old policies).get(id) is some(was) and is_same_policy(was, now.employer_id, now.policy)
+  }
+
   var claim_lines = Map<Text, Int>()
   rows.for_each<ClaimRow>(:claims, text, (row, line) => {
     if claim_lines.get(row.claim_id) is some(earlier) {
@@ -100,17 +156,62 @@ fn load_store(text: Str, claim_lines: Map<Text, Int>) -> Store {
 }
 
 fn group_by_employer(policies: Map<Text, ListedPolicy>) -> List<Employer> {
+  proved require every id, listed in policies { listed.policy.id == id }
+  claim result.all_distinct(employer => employer.id)
+  claim every employer in result { employer.policies.size > 0 }
+  claim every id: Text { policy_count(result, id) == Int(policies.has(id)) }
+  claim every employer in result {
+    every policy in employer.policies {
+      policies.get(policy.id) is some(listed) and is_same_policy(listed, employer.id, policy)
+    }
+  }
+
   var by_employer = Map<Text, List<Policy>>()
   for _, listed in policies {
+    invariant every id: Text {
+      by_employer.values().sum(own => own.count(policy => policy.id == id))
+        == Int(policies.has(id) and not _rest.has(id))
+    }
+
+    invariant every employer_id, own in by_employer {
+      own.size > 0 and every policy in own {
+        policies.get(policy.id) is some(source) and is_same_policy(source, employer_id, policy)
+      }
+    }
+
     by_employer.get_or_insert(listed.employer_id, [])
       .push(Policy { ..listed.policy, claim_ids: listed.policy.claim_ids.sorted() })
   }
 
-  var employers = by_employer.map((id, own) => Employer {
-    id,
-    policies: own.sorted_by(policy => (policy.valuation_date, policy.id[..])),
-  })
+  sorted_employers(by_employer)
+}
+
+fn sorted_employers(by_employer: Map<Text, List<Policy>>) -> List<Employer> {
+  claim result.all_distinct(employer => employer.id)
+  claim every employer in result {
+    by_employer.get(employer.id) is some(own) and is_permutation(employer.policies, own)
+  }
+
+  claim every id: Text {
+    policy_count(result, id)
+      == by_employer.values().sum(own => own.count(policy => policy.id == id))
+  }
+
+  var employers = List<Employer>()
+  for employer_id, own in by_employer {
+    employers.push(Employer {
+      id: employer_id,
+      policies: own.sorted_by(policy => (policy.valuation_date, policy.id[..])),
+    })
+  }
 
   employers.sort_by(employer => employer.id[..])
   employers
+}
+
+spec fn is_same_policy(listed: ListedPolicy, employer_id: Text, policy: Policy) -> Bool {
+  listed.employer_id == employer_id
+    and policy.id == listed.policy.id
+    and policy.valuation_date == listed.policy.valuation_date
+    and policy.expected == listed.policy.expected
 }
