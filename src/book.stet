@@ -11,6 +11,7 @@ pub type Book { pub readonly employers: List<Employer>, pub readonly store: Stor
 
 type ListedPolicy { line: Int, employer_id: Text, policy: Policy }
 
+// In these claims, a file's rows are those that the CSV reader decoded from it.
 pub fn Book.read(policies: Str, claims: Str, valuations: Str) -> Book {
   // The store is loaded once, with every valuation just as it was read.
   claim before Histories.load(loaded) { are_valuation_rows(loaded) }
@@ -19,20 +20,44 @@ pub fn Book.read(policies: Str, claims: Str, valuations: Str) -> Book {
       and any Histories.load(_) returned store { identical(store, result.store) }
   }
 
-  // Each policy's row is in the book once, as it was read, and the book has no other policies.
+  // A policy is in the book once if it has a row, and never has two. It's there as it was read.
   claim if succeeds {
-    every csv.Reader.decode<PolicyRow>(_) returned row {
-      policy_count(result.employers, row.policy) == 1
+    every id: Text {
+      policy_count(result.employers, id) == policy_row_count(id) <= 1
     }
   }
 
   claim if succeeds {
     every employer in result.employers {
       every policy in employer.policies {
-        every csv.Reader.decode<PolicyRow>(_) returned row {
-          if row.policy == policy.id { is_policy_row(employer.id, policy, row) }
-        } and any csv.Reader.decode<PolicyRow>(_) returned row { row.policy == policy.id }
+        any csv.Reader.decode<PolicyRow>(_) returned row { is_policy_row(employer.id, policy, row) }
       }
+    }
+  }
+
+  // The same goes for a claim, which is under the policy that its row names.
+  claim if succeeds {
+    every id: Text {
+      claim_count(result.employers, id) == claim_row_count(id) <= 1
+    }
+  }
+
+  claim if succeeds {
+    every employer in result.employers {
+      every policy in employer.policies {
+        every id in policy.claim_ids {
+          any csv.Reader.decode<ClaimRow>(_) returned row {
+            row.claim_id == id and row.policy == policy.id
+          }
+        }
+      }
+    }
+  }
+
+  // No valuation is for a claim that the book lacks.
+  claim if succeeds {
+    every csv.Reader.decode<ValuationRow>(_) returned row {
+      claim_count(result.employers, row.claim_id) == 1
     }
   }
 
@@ -52,12 +77,24 @@ spec fn policy_count(employers: [Employer], id: Text) -> Int {
   employers.sum(employer => employer.policies.count(policy => policy.id == id))
 }
 
+spec fn claim_count(employers: [Employer], id: Text) -> Int {
+  employers.sum(employer => employer.policies.sum(policy => policy.claim_ids.count_of(id)))
+}
+
 spec fn is_policy_row(employer_id: Text, policy: Policy, row: PolicyRow) -> Bool {
   employer_id == row.employer
     and policy.id == row.policy
     and policy.valuation_date == row.valuation_date
     and policy.expected.primary == row.expected_primary_cents.cents
     and policy.expected.excess == row.expected_excess_cents.cents
+}
+
+spec fn policy_row_count(id: Text) -> Int {
+  csv.Reader.decode<PolicyRow>.calls.count(call => call.result is some(row) and row.policy == id)
+}
+
+spec fn claim_row_count(id: Text) -> Int {
+  csv.Reader.decode<ClaimRow>.calls.count(call => call.result is some(row) and row.claim_id == id)
 }
 
 spec fn are_valuation_rows(valuations: [Valuation]) -> Bool {
@@ -72,18 +109,16 @@ spec fn are_valuation_rows(valuations: [Valuation]) -> Bool {
 
 fn read_policies(text: Str) -> Map<Text, ListedPolicy> {
   claim if succeeds {
-    every csv.Reader.decode<PolicyRow>(_) returned row {
-      result.get(row.policy) is some(found) and is_policy_row(found.employer_id, found.policy, row)
-    }
+    every id: Text { policy_row_count(id) == Int(result.has(id)) }
   }
 
   claim if succeeds {
-    every id, found in result { found.policy.id == id and found.policy.claim_ids.is_empty() }
-  }
-
-  claim if succeeds {
-    every id, _ in result {
-      any csv.Reader.decode<PolicyRow>(_) returned row { row.policy == id }
+    every id, found in result {
+      found.policy.id == id
+        and found.policy.claim_ids.is_empty()
+        and any csv.Reader.decode<PolicyRow>(_) returned row {
+          is_policy_row(found.employer_id, found.policy, row)
+        }
     }
   }
 
@@ -108,6 +143,25 @@ fn read_policies(text: Str) -> Map<Text, ListedPolicy> {
 
 // Adds each claim to its policy, and returns the line that each is on.
 fn add_claims(text: Str, edit policies: Map<Text, ListedPolicy>) -> Map<Text, Int> {
+  proved require every _, listed in policies { listed.policy.claim_ids.is_empty() }
+  claim if succeeds {
+    every id: Text { claim_row_count(id) == Int(result.has(id)) }
+  }
+
+  claim if succeeds {
+    every id: Text { listed_count(policies, id) == Int(result.has(id)) }
+  }
+
+  claim if succeeds {
+    every policy_id, listed in policies {
+      every id in listed.policy.claim_ids {
+        any csv.Reader.decode<ClaimRow>(_) returned row {
+          row.claim_id == id and row.policy == policy_id
+        }
+      }
+    }
+  }
+
   claim every id: Text { policies.has(id) == (old policies).has(id) }
   claim every id, now in policies {
     (old policies).get(id) is some(was) and is_same_policy(was, now.employer_id, now.policy)
@@ -115,6 +169,8 @@ fn add_claims(text: Str, edit policies: Map<Text, ListedPolicy>) -> Map<Text, In
 
   var claim_lines = Map<Text, Int>()
   rows.for_each<ClaimRow>(:claims, text, (row, line) => {
+    invariant every id: Text { listed_count(policies, id) == Int(claim_lines.has(id)) }
+
     if claim_lines.get(row.claim_id) is some(earlier) {
       fail Problem(:claims, line, "claim {row.claim_id} is already on line {earlier}")
     }
@@ -129,6 +185,10 @@ fn add_claims(text: Str, edit policies: Map<Text, ListedPolicy>) -> Map<Text, In
 }
 
 fn load_store(text: Str, claim_lines: Map<Text, Int>) -> Store {
+  claim if succeeds {
+    every csv.Reader.decode<ValuationRow>(_) returned row { claim_lines.has(row.claim_id) }
+  }
+
   var valuations = List<Valuation>(), lines = List<Int>()
   rows.for_each<ValuationRow>(:valuations, text, (row, line) => {
     if not claim_lines.has(row.claim_id) {
@@ -160,9 +220,12 @@ fn group_by_employer(policies: Map<Text, ListedPolicy>) -> List<Employer> {
   claim result.all_distinct(employer => employer.id)
   claim every employer in result { employer.policies.size > 0 }
   claim every id: Text { policy_count(result, id) == Int(policies.has(id)) }
+  claim every id: Text { claim_count(result, id) == listed_count(policies, id) }
   claim every employer in result {
     every policy in employer.policies {
-      policies.get(policy.id) is some(listed) and is_same_policy(listed, employer.id, policy)
+      policies.get(policy.id) is some(listed)
+        and is_same_policy(listed, employer.id, policy)
+        and is_permutation(policy.claim_ids, listed.policy.claim_ids)
     }
   }
 
@@ -173,9 +236,17 @@ fn group_by_employer(policies: Map<Text, ListedPolicy>) -> List<Employer> {
         == Int(policies.has(id) and not _rest.has(id))
     }
 
+    invariant every id: Text {
+      by_employer.values().sum(own => own.sum(policy => policy.claim_ids.count_of(id)))
+          + _rest.entry_list().sum(later => later.value.policy.claim_ids.count_of(id))
+        == listed_count(policies, id)
+    }
+
     invariant every employer_id, own in by_employer {
       own.size > 0 and every policy in own {
-        policies.get(policy.id) is some(source) and is_same_policy(source, employer_id, policy)
+        policies.get(policy.id) is some(source)
+          and is_same_policy(source, employer_id, policy)
+          and is_permutation(policy.claim_ids, source.policy.claim_ids)
       }
     }
 
@@ -197,6 +268,11 @@ fn sorted_employers(by_employer: Map<Text, List<Policy>>) -> List<Employer> {
       == by_employer.values().sum(own => own.count(policy => policy.id == id))
   }
 
+  claim every id: Text {
+    claim_count(result, id)
+      == by_employer.values().sum(own => own.sum(policy => policy.claim_ids.count_of(id)))
+  }
+
   var employers = List<Employer>()
   for employer_id, own in by_employer {
     employers.push(Employer {
@@ -214,4 +290,8 @@ spec fn is_same_policy(listed: ListedPolicy, employer_id: Text, policy: Policy) 
     and policy.id == listed.policy.id
     and policy.valuation_date == listed.policy.valuation_date
     and policy.expected == listed.policy.expected
+}
+
+spec fn listed_count(policies: Map<Text, ListedPolicy>, id: Text) -> Int {
+  policies.values().sum(listed => listed.policy.claim_ids.count_of(id))
 }
