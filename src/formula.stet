@@ -99,3 +99,18 @@ pub proof fn larger_losses_never_lower_the_mod(
   claim modification(smaller, expected, plan).hundredths
     <= modification(larger, expected, plan).hundredths
 }
+
+// The same rule for any two mods that follow the formula, which is what a rating claims of its own.
+pub proof fn the_formula_keeps_order(
+  smaller: Losses,
+  smaller_mod: Modification,
+  larger: Losses,
+  larger_mod: Modification,
+  expected: Losses,
+  plan: Plan,
+) {
+  require follows_formula(smaller_mod, smaller, expected, plan)
+  require follows_formula(larger_mod, larger, expected, plan)
+  require smaller.primary <= larger.primary, smaller.excess <= larger.excess
+  claim smaller_mod.hundredths <= larger_mod.hundredths
+}

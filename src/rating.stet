@@ -32,16 +32,10 @@ pub fn rate(employer: Employer, store: Store, plan: Plan) -> Rating {
   claim if succeeds {
     result.employer_id == employer.id
       and result.policies.size == employer.policies.size
-      and every at, policy in employer.policies {
-        is_frozen(result.policies[at], policy, plan.split_point)
-      }
+      and every at, policy in employer.policies { is_frozen(result.policies[at], policy) }
   }
 
-  claim if succeeds {
-    is_sum(result.actual, result.policies.map(policy => policy.actual))
-      and is_sum(result.expected, result.policies.map(policy => policy.expected))
-      and formula.follows_formula(result.modification, result.actual, result.expected, plan)
-  }
+  claim if succeeds { adds_up(result, plan) }
 
   claim if succeeds {
     every policy in result.policies {
@@ -58,20 +52,30 @@ pub fn rate(employer: Employer, store: Store, plan: Plan) -> Rating {
   Rating { employer_id: employer.id, policies, actual, expected, modification }
 }
 
-// The policy has each of its claims once, none at a later valuation, and totals that add them up.
-spec fn is_frozen(frozen: FrozenPolicy, policy: Policy, split_point: Int) -> Bool {
+// The mod follows from exactly the losses that the rating lists.
+pub spec fn adds_up(rating: Rating, plan: Plan) -> Bool {
+  every policy in rating.policies { policy_adds_up(policy, plan.split_point) }
+    and is_sum(rating.actual, rating.policies.map(policy => policy.actual))
+    and is_sum(rating.expected, rating.policies.map(policy => policy.expected))
+    and formula.follows_formula(rating.modification, rating.actual, rating.expected, plan)
+}
+
+pub spec fn policy_adds_up(policy: FrozenPolicy, split_point: Int) -> Bool {
+  every each in policy.claims {
+    if each.loss is some(loss) { loss.parts.primary == min(loss.parts.total, split_point) }
+  } and is_sum(policy.actual, policy.claims.filter_map(each => each.loss?.parts))
+}
+
+// The policy has each of its claims once, and none at a later valuation.
+spec fn is_frozen(frozen: FrozenPolicy, policy: Policy) -> Bool {
   frozen.id == policy.id
     and frozen.valuation_date == policy.valuation_date
     and frozen.expected == policy.expected
     and frozen.claims.size == policy.claim_ids.size
     and every at, each in frozen.claims { each.id == policy.claim_ids[at] }
     and every each in frozen.claims {
-      if each.loss is some(loss) {
-        loss.valued_on <= policy.valuation_date
-          and loss.parts.primary == min(loss.parts.total, split_point)
-      }
+      if each.loss is some(loss) { loss.valued_on <= policy.valuation_date }
     }
-    and is_sum(frozen.actual, frozen.claims.filter_map(each => each.loss?.parts))
 }
 
 // The store was asked about this policy's claims and date, and its answers are used as they are.
@@ -91,7 +95,9 @@ spec fn uses_answers(
 }
 
 fn freeze(policy: Policy, store: Store, split_point: Cents) -> FrozenPolicy {
-  claim if succeeds { is_frozen(result, policy, split_point) }
+  claim if succeeds {
+    is_frozen(result, policy) and policy_adds_up(result, split_point)
+  }
 
   claim if succeeds {
     last Histories.values_as_of(_, claim_ids, date) returned answers

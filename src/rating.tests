@@ -38,6 +38,25 @@ test "each policy's claims are frozen at its own date" {
   expect rating.modification.hundredths == 118  // (900 + 450 + 1000) / (1000 + 1000)
 }
 
+fn mod_of(values: [u32], generated: Plan) -> i128 {
+  valuations = List.filled_by(values.size, at => valued("c{at}", "2025-01-01", values[at]))
+  claim_ids = valuations.map(valuation => valuation.claim_id)
+  employer = Employer { id: "acme", policies: [policy("p", "2025-07-01", claim_ids)] }
+  rate(employer, Histories.load(valuations), generated).modification.hundredths
+}
+
+// fairness.stet proves this from the store's answers on. Here the real store gives them.
+test "adding a claim, and then raising it, never lowers the mod" (
+  others: List<u32>,
+  one: u32,
+  another: u32,
+  generated: Plan,
+) {
+  with_new_claim = mod_of(others + [min(one, another)], generated)
+  expect mod_of(others, generated) <= with_new_claim
+  expect with_new_claim <= mod_of(others + [max(one, another)], generated)
+}
+
 test "a wrong answer from the store stops the rating" {
   sim.allow_panics(1)
   answer: List<Valuation?> = match each(0..3) {

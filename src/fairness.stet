@@ -1,0 +1,123 @@
+// Proves that an employer never gains from a worse claim. Each rule compares any two ratings that
+// add up, as `rating.rate` claims that all of its own do.
+import ./formula { Plan }
+import ./losses { Losses }
+import ./rating { FrozenClaim, FrozenPolicy, Rating, adds_up, policy_adds_up }
+
+// Any number of claims may be raised at once, and a claim that was left out may gain a value.
+pub proof fn raising_claims_never_lowers_the_mod(earlier: Rating, later: Rating, plan: Plan) {
+  require are_comparable(earlier, later, plan)
+  require every at, policy in earlier.policies {
+    are_raised(policy.claims, later.policies[at].claims)
+  }
+
+  claim earlier.modification.hundredths <= later.modification.hundredths
+
+  prove every at, policy in earlier.policies { is_no_smaller(policy, later.policies[at]) } by {
+    raised_claims_add_up_to_more(policy, later.policies[at], plan.split_point)
+  }
+
+  larger_policies_never_lower_the_mod(earlier, later, plan)
+}
+
+// The new claim may be in any policy, at any position, and with any value or none.
+pub proof fn adding_a_claim_never_lowers_the_mod(
+  earlier: Rating,
+  later: Rating,
+  plan: Plan,
+  policy_at: Int,
+  claim_at: Int,
+) {
+  require are_comparable(earlier, later, plan)
+  require 0 <= policy_at < later.policies.size,
+    0 <= claim_at < later.policies[policy_at].claims.size
+  require every at, policy in later.policies {
+    earlier.policies[at].claims
+      == if at == policy_at { policy.claims.without(claim_at) } else { policy.claims }
+  }
+
+  claim earlier.modification.hundredths <= later.modification.hundredths
+
+  prove every at, policy in earlier.policies { is_no_smaller(policy, later.policies[at]) } by {
+    totals_by_claim(policy, plan.split_point)
+    totals_by_claim(later.policies[at], plan.split_point)
+  }
+
+  larger_policies_never_lower_the_mod(earlier, later, plan)
+}
+
+// They're rated under one plan, and their policies have the same expected losses.
+spec fn are_comparable(earlier: Rating, later: Rating, plan: Plan) -> Bool {
+  adds_up(earlier, plan)
+    and adds_up(later, plan)
+    and earlier.policies.size == later.policies.size
+    and every at, policy in earlier.policies { policy.expected == later.policies[at].expected }
+}
+
+spec fn are_raised(earlier: [FrozenClaim], later: [FrozenClaim]) -> Bool {
+  earlier.size == later.size and every at, each in earlier { value(each) <= value(later[at]) }
+}
+
+spec fn value(each: FrozenClaim) -> Int { each.loss?.parts.total else 0 }
+spec fn primary(each: FrozenClaim) -> Int { each.loss?.parts.primary else 0 }
+spec fn excess(each: FrozenClaim) -> Int { each.loss?.parts.excess else 0 }
+
+spec fn is_no_smaller(earlier: FrozenPolicy, later: FrozenPolicy) -> Bool {
+  earlier.actual.primary <= later.actual.primary and earlier.actual.excess <= later.actual.excess
+}
+
+proof fn totals_by_claim(policy: FrozenPolicy, split_point: Int) {
+  require policy_adds_up(policy, split_point)
+  claim policy.actual.primary == policy.claims.sum(each => primary(each))
+  claim policy.actual.excess == policy.claims.sum(each => excess(each))
+
+  left_out_claims_add_nothing(policy.claims)
+}
+
+proof fn left_out_claims_add_nothing(claims: [FrozenClaim]) {
+  claim claims.filter_map(each => each.loss?.parts).sum(parts => parts.primary)
+    == claims.sum(each => primary(each))
+  claim claims.filter_map(each => each.loss?.parts).sum(parts => parts.excess)
+    == claims.sum(each => excess(each))
+
+  if claims.size > 0 { left_out_claims_add_nothing(claims[..claims.size - 1]) }
+}
+
+proof fn larger_items_add_up_to_more(smaller: [Losses], larger: [Losses]) {
+  require smaller.size == larger.size
+  require every at, item in smaller {
+    item.primary <= larger[at].primary and item.excess <= larger[at].excess
+  }
+
+  claim smaller.sum(item => item.primary) <= larger.sum(item => item.primary)
+  claim smaller.sum(item => item.excess) <= larger.sum(item => item.excess)
+}
+
+proof fn raised_claims_add_up_to_more(
+  earlier: FrozenPolicy,
+  later: FrozenPolicy,
+  split_point: Int,
+) {
+  require policy_adds_up(earlier, split_point), policy_adds_up(later, split_point)
+  require are_raised(earlier.claims, later.claims)
+  claim is_no_smaller(earlier, later)
+
+  totals_by_claim(earlier, split_point)
+  totals_by_claim(later, split_point)
+}
+
+proof fn larger_policies_never_lower_the_mod(earlier: Rating, later: Rating, plan: Plan) {
+  require are_comparable(earlier, later, plan)
+  require every at, policy in earlier.policies { is_no_smaller(policy, later.policies[at]) }
+  claim earlier.modification.hundredths <= later.modification.hundredths
+
+  larger_items_add_up_to_more(
+    earlier.policies.map(policy => policy.actual),
+    later.policies.map(policy => policy.actual),
+  )
+  prove earlier.expected == later.expected
+
+  formula.the_formula_keeps_order(
+    earlier.actual, earlier.modification, later.actual, later.modification, earlier.expected, plan,
+  )
+}
