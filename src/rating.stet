@@ -45,9 +45,19 @@ pub fn rate(employer: Employer, store: Store, plan: Plan) -> Rating {
     }
   }
 
+  // It's refused only if a total doesn't fit, or if there's nothing to divide by.
+  claim if fails {
+    any Losses.sum(items) failed _ { items.sum(item => item.total) > Int.max_value() }
+      or (plan.ballast == 0 and every policy in employer.policies { policy.expected.total == 0 })
+  }
+
   policies = employer.policies.map(policy => freeze(policy, store, plan.split_point))
   actual = Losses.sum(policies.map(policy => policy.actual))
   expected = Losses.sum(policies.map(policy => policy.expected))
+  prove every at, policy in employer.policies { policy.expected.total <= expected.total } by {
+    prove policies.map(frozen => frozen.expected)[at] == policy.expected
+  }
+
   modification = formula.modification(actual, expected, plan)
   Rating { employer_id: employer.id, policies, actual, expected, modification }
 }
