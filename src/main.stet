@@ -6,6 +6,7 @@ import io
 import system
 import ./book { Book }
 import ./formula { Plan, Weight }
+import ./history { Histories }
 import ./losses
 import ./money { WrittenCents }
 import ./rating { Employer }
@@ -51,6 +52,8 @@ fn read_book(options: Options) -> Book {
 }
 
 fn worksheet_for(employer: Employer, book: Book, plan: Plan) -> Text {
+  claim if succeeds { is_worksheet_of(result, employer, plan) }
+
   rated = rating.rate(employer, book.store, plan) catch e {
     reason = match e {
       losses.TooLarge(_) => "its losses are too large to add up"
@@ -63,20 +66,39 @@ fn worksheet_for(employer: Employer, book: Book, plan: Plan) -> Text {
   worksheet.format(rated, plan)
 }
 
-fn run(options: Options) {
-  plan = Plan {
-    split_point: options.split_point.cents,
-    weight: options.weight,
-    ballast: options.ballast.cents,
+// The sheet was laid out from a rating of that employer.
+spec fn is_worksheet_of(sheet: Text, employer: Employer, plan: Plan) -> Bool {
+  any rating.rate(asked, _, _) returned rated {
+    asked == employer and any worksheet.format(shown, shown_plan) returned text {
+      shown == rated and shown_plan == plan and text == sheet
+    }
+  }
+}
+
+fn worksheets_for(book: Book, plan: Plan) -> List<Text> {
+  claim if succeeds {
+    result.size == book.employers.size
+      and every at, employer in book.employers { is_worksheet_of(result[at], employer, plan) }
   }
 
-  book = read_book(options)
+  book.employers.map(employer => worksheet_for(employer, book, plan))
+}
 
-  // Everyone is rated before anything is printed, so a refused run can't pass for a shorter one.
-  sheets = book.employers.map(employer => worksheet_for(employer, book, plan))
+const divider: Text = "\n{"=".repeat(72)}\n\n"
+
+spec fn with_dividers(sheets: [Text]) -> [u8] {
+  if sheets.is_empty() { return [] }
+  sheets[0].bytes + sheets[1..].flat_map(sheet => divider.bytes + sheet.bytes)
+}
+
+fn print_sheets(sheets: [Text]) {
+  claim if succeeds { io.printed() == with_dividers(sheets) }
+
+  if sheets.is_empty() { return }
   io.with_stdout(add => {
-    for at, sheet in sheets {
-      if at > 0 { add("\n{"=".repeat(72)}\n\n") }
+    add(sheets[0])
+    for sheet in sheets[1..] {
+      add(divider)
       add(sheet)
     }
   }) catch e {
@@ -84,10 +106,48 @@ fn run(options: Options) {
   }
 }
 
+fn run(options: Options) {
+  // The worksheets are for the book that was read, with the options just as they were given.
+  claim before worksheets_for(used_book, used_plan) {
+    is_plan_of(used_plan, options)
+      and any Book.read(_, _, _) returned whole { identical(used_book, whole) }
+  }
+
+  claim before rating.rate(_, store, used_plan) {
+    is_plan_of(used_plan, options)
+      and any Book.read(_, _, _) returned whole { identical(store, whole.store) }
+  }
+
+  // It prints those worksheets and nothing else, and a run that's refused prints nothing.
+  claim if succeeds {
+    last worksheets_for returned made and io.printed() == with_dividers(made)
+  }
+
+  claim if fails Failure.refused(_) { io.printed() == "" }
+
+  plan = Plan {
+    split_point: options.split_point.cents,
+    weight: options.weight,
+    ballast: options.ballast.cents,
+  }
+
+  // Everyone is rated before anything is printed, so a refused run can't pass for a shorter one.
+  print_sheets(worksheets_for(read_book(options), plan))
+}
+
+spec fn is_plan_of(plan: Plan, options: Options) -> Bool {
+  plan.split_point == options.split_point.cents
+    and plan.weight == options.weight
+    and plan.ballast == options.ballast.cents
+}
+
 // Prints the message on standard error, with any control characters escaped, and returns the code.
 fn report_error(exit_code: u8, message: Str) -> u8 {
   io.report(exit_code, "mods: {system.unquoted_line(message)}")
 }
+
+// No other store is ever made, so every query goes to the one that holds the file's valuations.
+claim never uses Histories.load except [Book.read]
 
 fn main() -> u8 {
   options = cli.read<Options>("mods", reject_repeats: true) catch e { return cli.report(e) }
