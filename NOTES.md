@@ -22,7 +22,8 @@
    the loss, to the cent.
 4. The same query against the same history gives the same values, whatever the order of the rows.
 5. An employer's mod comes from exactly the losses on its worksheet.
-6. Larger losses never earn a lower mod, and an employer with no losses never gets one above 1.00.
+6. Larger losses never earn a lower mod, whether a claim is raised or one is added. An employer with
+   no losses never gets a mod above 1.00.
 
 ## Other rules
 - A policy or a claim that's listed twice is refused. A claim's id is unique across all policies.

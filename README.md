@@ -36,20 +36,50 @@ lost. Everything is held in memory: 3 million claims with 15 million valuations 
 seconds, and the largest process used 3.5 GB.
 
 ## What's proved
-These hold for every rating that's computed, given the employer's policies as they were read:
-- A loss's primary part is the smaller of the loss and the split point, and primary plus excess is
-  the loss.
+The proofs start at the rows and options as they were parsed, and hold for every run that prints its
+worksheets. They stop at the Rust store, and at the layout of a worksheet.
+
+**Joining the files** (src/book.stet)
+- Each policy appears once, under the employer that its row names, with that row's date and expected
+  losses. Each claim appears once, under the policy that its row names. There are no others, and no
+  employer is merged with another or split in two.
+- A run never goes ahead if a policy or a claim has two rows, a claim's policy isn't listed, or a
+  valuation's claim isn't.
+- The store is loaded once, with every valuation just as it was read.
+
+**Rating an employer** (src/rating.stet, src/losses.stet, src/formula.stet)
 - Each of a policy's claims appears once. It counts at the value that the store gave for that
   policy's date, and is left out only if the store gave none.
+- A loss's primary part is the smaller of the loss and the split point, and primary plus excess is
+  the loss.
 - The totals are the exact sums of those losses, and the mod follows from them by the formula above.
-- Raising the primary or excess total never lowers the mod. If neither is above its expected amount,
-  as with no losses, the mod is at most 1.00, and if neither is below, it's at least 1.00.
+- If neither total, primary or excess, is above its expected amount, as with no losses, the mod is at
+  most 1.00. If neither is below, it's at least 1.00.
+- An employer is refused only if a sum reaches 2^63 cents, or its expected losses and the ballast are
+  both zero.
+
+**Larger losses** (src/fairness.stet)
+- With the same options and expected losses, raising the values that claims count at never lowers
+  their employer's mod, and nor does adding a claim.
+
+**The command** (src/main.stet)
+- Every employer is rated with the split point, weight and ballast that were given. The output is one
+  worksheet for each, laid out from that employer's rating, with only a divider between them.
+- A run whose data is refused prints no worksheets.
 
 ## What's checked as it runs
 Every answer from the Rust store is checked to be for the claim that was asked about, and dated on or
-before the date that was asked for. Otherwise the program stops, with no worksheets.
+before the date that was asked for. There has to be one for each claim. Otherwise the program stops,
+with no worksheets.
 
 ## What's only tested
-- That the store finds the *last* valuation by the date, and gives the same answer every time.
-- Reading and joining the files, printing the worksheets, and that the order of rows makes no
-  difference. The whole command is compared with a plain model on generated files.
+- That the store finds the claim's own *last* valuation by the date, gives the same answer every
+  time, and refuses two values for one day.
+- Parsing the options and the files, including that no row is skipped unless it's blank.
+- That valid files are accepted, and each refusal's message and exit code.
+- That a worksheet shows its rating's claims and figures correctly.
+- That worksheets, policies and claims are sorted, and that the order of rows makes no difference.
+
+The whole command is compared with a plain model (src/model.tests) on generated, shuffled files. That
+covers every line of the output apart from its padding, amounts of up to 17 digits, weights with four
+places, and ids that look alike. The scripts in test/ run the built program on large files.
