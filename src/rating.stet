@@ -54,12 +54,24 @@ pub fn rate(employer: Employer, store: Store, plan: Plan) -> Rating {
   policies = employer.policies.map(policy => freeze(policy, store, plan.split_point))
   actual = Losses.sum(policies.map(policy => policy.actual))
   expected = Losses.sum(policies.map(policy => policy.expected))
-  prove every at, policy in employer.policies { policy.expected.total <= expected.total } by {
-    prove policies.map(frozen => frozen.expected)[at] == policy.expected
-  }
-
+  proof no_policy_expects_more_than_the_total(employer.policies, policies, expected)
   modification = formula.modification(actual, expected, plan)
   Rating { employer_id: employer.id, policies, actual, expected, modification }
+}
+
+proof fn no_policy_expects_more_than_the_total(
+  policies: [Policy],
+  frozen: [FrozenPolicy],
+  sum: Losses,
+) {
+  require frozen.size == policies.size,
+    every at, policy in policies { frozen[at].expected == policy.expected }
+  require is_sum(sum, frozen.map(policy => policy.expected))
+  claim every policy in policies { policy.expected.total <= sum.total }
+
+  prove every at, policy in policies { policy.expected.total <= sum.total } by {
+    prove frozen.map(each => each.expected)[at].total == policy.expected.total
+  }
 }
 
 // The mod follows from exactly the losses that the rating lists.
