@@ -68,10 +68,6 @@ proof fn no_policy_expects_more_than_the_total(
     every at, policy in policies { frozen[at].expected == policy.expected }
   require is_sum(sum, frozen.map(policy => policy.expected))
   claim every policy in policies { policy.expected.total <= sum.total }
-
-  prove every at, policy in policies { policy.expected.total <= sum.total } by {
-    prove frozen.map(each => each.expected)[at].total == policy.expected.total
-  }
 }
 
 // The mod follows from exactly the losses that the rating lists.
