@@ -71,3 +71,31 @@ test "expected losses that don't fit are refused" {
     message: "the expected losses are too large to add up",
   }
 }
+
+test "a character that can't be seen doesn't split an employer, or list anything twice" {
+  expect book_of("{one_policy}q,\u{feff}acme,2026-07-01,1,2\n", "", "") fails Problem {
+    source: :policies,
+    line: 3,
+    message: "employer \u{feff}acme looks like the one on line 2, but its characters differ",
+  }
+
+  expect book_of("{one_policy}p\u{200b},acme,2026-07-01,1,2\n", "", "") fails Problem {
+    source: :policies,
+    line: 3,
+    message: "policy p\u{200b} looks like the one on line 2, but its characters differ",
+  }
+
+  expect book_of(one_policy, "\u{e9},p\ne\u{301},p\n", "") fails Problem {
+    source: :claims,
+    line: 3,
+    message: "claim e\u{301} looks like the one on line 2, but its characters differ",
+  }
+}
+
+test "an id with nothing visible in it is blank" {
+  expect book_of("p,\u{200b},2026-07-01,1,2\n", "", "") fails Problem {
+    source: :policies,
+    line: 2,
+    message: "employer: can't be blank, or begin or end with a space",
+  }
+}
