@@ -5,6 +5,7 @@ import ./history { Histories, Store, Valuation }
 import ./losses { Losses }
 import ./rating { Employer, Policy }
 import ./rows { ClaimRow, PolicyRow, Problem, ValuationRow }
+import ./spelling { appearance }
 
 // Everything is sorted, so that the order of the rows never shows in a worksheet.
 pub type Book { pub readonly employers: List<Employer>, pub readonly store: Store }
@@ -65,6 +66,20 @@ pub fn Book.read(policies: Str, claims: Str, valuations: Str) -> Book {
   claim if succeeds {
     result.employers.all_distinct(employer => employer.id)
       and every employer in result.employers { employer.policies.size > 0 }
+  }
+
+  // Nor is anything there twice under ids that a person would take for one.
+  claim if succeeds {
+    result.employers.all_distinct(employer => appearance(employer.id))
+  }
+
+  claim if succeeds {
+    every one: Text, other: Text {
+      if one != other and appearance(one) == appearance(other) {
+        (policy_count(result.employers, one) == 0 or policy_count(result.employers, other) == 0)
+          and (claim_count(result.employers, one) == 0 or claim_count(result.employers, other) == 0)
+      }
+    }
   }
 
   var listed = read_policies(policies)

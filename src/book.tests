@@ -99,3 +99,61 @@ test "an id with nothing visible in it is blank" {
     message: "employer: can't be blank, or begin or end with a space",
   }
 }
+
+// The pieces of a generated id, each with what a person sees of it.
+table Piece        | written: Str | seen: Str {
+  e                | "e"          | "e"
+  capital          | "E"          | "E"
+  accented         | "\u{e9}"     | "\u{e9}"
+  accent_after     | "e\u{301}"   | "\u{e9}"
+  space            | " "          | " "
+  no_break_space   | "\u{a0}"     | " "
+  tab              | "\t"         | " "
+  zero_width_space | "\u{200b}"   | ""
+  byte_order_mark  | "\u{feff}"   | ""
+  soft_hyphen      | "\u{ad}"     | ""
+  direction_mark   | "\u{200e}"   | ""
+  control          | "\u{1f}"     | ""
+}
+
+type Pieces = List<Piece> where it.size <= 2
+type Column = employer | policy | claim_id
+
+fn written(pieces: Pieces) -> Text { "x{pieces.map(piece => piece.written).join("")}x" }
+fn seen(pieces: Pieces) -> Text { pieces.map(piece => piece.seen).join("") }
+
+// Lists the ids in one column, on rows that are otherwise different.
+fn book_with(column: Column, ids: [Text]) -> Book {
+  lines = List
+    .filled_by(ids.size, at => match column {
+      :employer => "p{at},{ids[at]},2026-07-01,1,2\n"
+      :policy => "{ids[at]},e{at},2026-07-01,1,2\n"
+      :claim_id => "{ids[at]},p\n"
+    })
+    .join("")
+  if column is :claim_id { book_of(one_policy, lines, "") } else { book_of(lines, "", "") }
+}
+
+test "ids are refused just when two look the same and aren't, at the later one's line" (
+  column: Column,
+  drawn: List<Pieces>,
+) {
+  // Only an employer may be on several rows.
+  var ids = List<Pieces>()
+  for id in drawn {
+    if column is :employer or not ids.has(id) { ids.push(id) }
+  }
+
+  for at, id in ids {
+    if ids[..at].find_where(other => other != id and seen(other) == seen(id)) is some(earlier) {
+      _ = book_with(column, ids.map(written)) catch problem {
+        expect problem.line == at + 2 and problem.message.contains("line {earlier + 2},")
+        return
+      }
+
+      panic("ids that look the same were accepted")
+    }
+  }
+
+  _ = book_with(column, ids.map(written))
+}

@@ -1,0 +1,16 @@
+// Text that's pasted or exported can differ in ways that an analyst can't see.
+import unicode
+
+// What a person sees of an id. Two ids look the same if this is equal for both.
+pub fn appearance(id: Str) -> Text {
+  var seen = ""
+  for char in id.chars {
+    if is_visible(char) { seen.push_char(char) } else if char.is_space() { seen.push(' ') }
+  }
+
+  unicode.nfc(seen.trim())
+}
+
+pub fn is_visible(char: Char) -> Bool {
+  not (char.is_space() or char.is_unsafe_to_print() or unicode.is_default_ignorable(char))
+}
