@@ -24,6 +24,7 @@
 5. An employer's mod comes from exactly the losses on its worksheet.
 6. Larger losses never earn a lower mod, whether a claim is raised or one is added. An employer with
    no losses never gets a mod above 1.00.
+7. No employer, policy or claim is there twice under ids that differ only in what can't be seen.
 
 ## Other rules
 - A policy or a claim that's listed twice is refused. A claim's id is unique across all policies.
@@ -35,7 +36,10 @@
 - An employer with no expected losses can't be rated with a ballast of zero, and the run is refused.
 - Today's date plays no part, so a valuation date in the future takes the latest value in the file.
 - Ids are case-sensitive, and spaces around a cell are dropped. An id that begins or ends with another
-  kind of space is refused. A control character or a direction mark in an id is shown as U+FFFD.
+  kind of space is refused, and so is one with nothing visible in it. A control character or a
+  direction mark in an id is shown as U+FFFD.
+- Two employers, two policies or two claims are refused if their ids differ only in invisible
+  characters, in the kind of a space, or in how an accent is encoded. Either spelling alone is fine.
 - Columns may be in any order and their names in any case. Other columns and blank rows are ignored.
 - A file that isn't a regular table is refused. Apart from empty lines, the header comes first, names
   no column twice, and has as many cells as every row, even a blank one.

@@ -44,7 +44,8 @@ worksheets. They stop at the Rust store, and at the layout of a worksheet.
   losses. Each claim appears once, under the policy that its row names. There are no others, and no
   employer is merged with another or split in two.
 - A run never goes ahead if a policy or a claim has two rows, a claim's policy isn't listed, or a
-  valuation's claim isn't.
+  valuation's claim isn't. Nor does it if two employers, policies or claims have different ids that
+  look the same. Which ids look the same (src/spelling.stet) is only tested.
 - The store is loaded once, with every valuation just as it was read.
 
 **Rating an employer** (src/rating.stet, src/losses.stet, src/formula.stet)
@@ -82,4 +83,4 @@ with no worksheets.
 
 The whole command is compared with a plain model (src/model.tests) on generated, shuffled files. That
 covers every line of the output apart from its padding, amounts of up to 17 digits, weights with four
-places, and ids that look alike. The scripts in test/ run the built program on large files.
+places, and ids that nearly look the same. The scripts in test/ run the built program on large files.

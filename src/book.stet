@@ -4,13 +4,14 @@ import csv
 import ./history { Histories, Store, Valuation }
 import ./losses { Losses }
 import ./rating { Employer, Policy }
-import ./rows { ClaimRow, PolicyRow, Problem, ValuationRow }
+import ./rows { ClaimRow, PolicyRow, Problem, Source, ValuationRow }
 import ./spelling { appearance }
 
 // Everything is sorted, so that the order of the rows never shows in a worksheet.
 pub type Book { pub readonly employers: List<Employer>, pub readonly store: Store }
 
 type ListedPolicy { line: Int, employer_id: Text, policy: Policy }
+type Mention { id: Text, line: Int }
 
 // In these claims, a file's rows are those that the CSV reader decoded from it.
 pub fn Book.read(policies: Str, claims: Str, valuations: Str) -> Book {
@@ -83,7 +84,14 @@ pub fn Book.read(policies: Str, claims: Str, valuations: Str) -> Book {
   }
 
   var listed = read_policies(policies)
+  refuse_look_alikes(:policies, "policy", listed.map((id, each) => Mention { id, line: each.line }))
+  refuse_look_alikes(:policies, "employer", listed.map((_, each) => Mention {
+    id: each.employer_id,
+    line: each.line,
+  }))
+
   claim_lines = add_claims(claims, edit listed)
+  refuse_look_alikes(:claims, "claim", claim_lines.map((id, line) => Mention { id, line }))
   store = load_store(valuations, claim_lines)
   Book { employers: group_by_employer(listed), store }
 }
@@ -197,6 +205,30 @@ fn add_claims(text: Str, edit policies: Map<Text, ListedPolicy>) -> Map<Text, In
   })
 
   claim_lines
+}
+
+// Ids that look the same may be meant as one or as two, and either guess could give a wrong mod.
+fn refuse_look_alikes(source: Source, noun: Str, mentions: [Mention]) {
+  claim succeeds == every one in mentions, other in mentions {
+    if appearance(one.id) == appearance(other.id) { one.id == other.id }
+  }
+
+  var first_seen = Map<Text, Mention>()
+  for at, mention in mentions {
+    invariant every done in mentions[..at] { first_seen.get(appearance(done.id))?.id == done.id }
+    invariant every seen, first in first_seen {
+      mentions.has(first) and appearance(first.id) == seen
+    }
+
+    first = first_seen.get_or_insert(appearance(mention.id), mention)
+    if first.id != mention.id {
+      fail Problem(
+        source,
+        mention.line,
+        "{noun} {mention.id} looks like the one on line {first.line}, but its characters differ",
+      )
+    }
+  }
 }
 
 fn load_store(text: Str, claim_lines: Map<Text, Int>) -> Store {

@@ -16,7 +16,7 @@ pub table Day | text: Str {
 }
 
 // Different ids that would be taken for one another by code that ignored case, punctuation, spaces,
-// accents or leading zeros, or that looked at only one end.
+// accents or leading zeros, or that looked at only one end. A person can tell them all apart.
 pub const look_alike_ids: List<Text> = [
   "a",
   "A",
@@ -25,7 +25,7 @@ pub const look_alike_ids: List<Text> = [
   "aa",
   "a a",
   "a  a",
-  "a\u{a0}a",
+  "a\u{a0}e",
   "a-a",
   "a_a",
   "a.a",
@@ -43,7 +43,7 @@ pub const look_alike_ids: List<Text> = [
   "e",
   "\u{e9}",
   "\u{c9}",
-  "e\u{301}",
+  "a\u{301}",
   "\u{ff45}",
   "\u{1d41e}",
   "Acme Tools",

@@ -47,12 +47,13 @@ test "an exact repeat is accepted, and the earliest conflict is reported" {
 
 test "a claim never gets the value of one whose id looks like its own" {
   day = "2026-01-01"
-  valuations = List.filled_by(look_alike_ids.size, at => valued(look_alike_ids[at], day, at))
+  ids = look_alike_ids + ["a\u{a0}a", "e\u{301}"]
+  valuations = List.filled_by(ids.size, at => valued(ids[at], day, at))
   answers: List<Valuation?> = valuations.map(valuation => some(valuation))
-  expect Histories.load(valuations).values_as_of(look_alike_ids, date(day)) == answers
+  expect Histories.load(valuations).values_as_of(ids, date(day)) == answers
 
   // A claim that has no valuations mustn't fall back on another's either.
-  for at, id in look_alike_ids {
+  for at, id in ids {
     others = valuations[..at] + valuations[at + 1..]
     expect value_as_of(Histories.load(others), id, day) is none
   }

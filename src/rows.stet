@@ -3,6 +3,7 @@ import csv
 import time { Date }
 import unicode
 import ./money { WrittenCents }
+import ./spelling { is_visible }
 
 pub type Source = policies | claims | valuations
 
@@ -13,10 +14,11 @@ pub fn Problem.new(source: Source, line: Int, take message: Text) -> Problem {
   Problem { source, line, message }
 }
 
-// Plain spaces around a cell are dropped before this is tested. Any other kind, such as a no-break
-// space, would split one employer into two that look alike.
+// Plain spaces around a cell are dropped before this is tested. An id has to have something to see,
+// and no other kind of space, such as a no-break space, at its ends.
 pub type Id = Text
-  where not it.is_empty() and unicode.trim(it) == it, "can't be blank, or begin or end with a space"
+  where it.chars.any(is_visible) and unicode.trim(it) == it,
+    "can't be blank, or begin or end with a space"
 
 pub data PolicyRow {
   policy: Id,
