@@ -68,3 +68,19 @@ test "a direction mark in a counted claim's id is shown" {
   counted = sheet.lines().filter(line => line.contains("2026-01-01"))
   expect counted.filter_map(line => line.words().first()) == ["a\u{fffd}"]
 }
+
+test "one very long claim id doesn't widen every other claim's line" {
+  long = "x".repeat(2000)
+  sheet = worksheet_of(
+    "p,e,2026-07-01,1,1\n",
+    "a,p\n{long},p\n",
+    "a,2026-01-01,1300\n{long},2026-01-01,1\n",
+  )
+  expect sheet.lines()[4..9] == [
+    "  Claim     Valued on    Loss  Primary  Excess",
+    "  a         2026-01-01  13.00     5.00    8.00",
+    "  {long}  2026-01-01   0.01     0.01    0.00",
+    "  Actual                13.01     5.01    8.00",
+    "  Expected               0.02     0.01    0.01",
+  ]
+}
