@@ -84,3 +84,27 @@ test "one very long claim id doesn't widen every other claim's line" {
     "  Expected               0.02     0.01    0.01",
   ]
 }
+
+type Length = Int where 0 <= it <= 30
+
+// Its length is drawn in hundreds, so that long ones are common.
+fn long_id(number: Int, length: Length) -> Text { "{number}{"x".repeat(100 * length)}" }
+
+test "a worksheet takes its ids' room once, and a bounded amount more for each line" (
+  employer: Length,
+  policy: Length,
+  claims: List<(Length, u32?)>,
+) {
+  employer_id = long_id(0, employer)
+  policy_id = long_id(0, policy)
+  var claim_rows = "", valuation_rows = "", id_bytes = employer_id.size + policy_id.size
+  for at, (length, value) in claims {
+    id = long_id(at, length)
+    id_bytes += id.size
+    claim_rows.add("{id},{policy_id}\n")
+    if value is some(cents) { valuation_rows.add("{id},2026-01-01,{cents}\n") }
+  }
+
+  sheet = worksheet_of("{policy_id},{employer_id},2026-07-01,1,1\n", claim_rows, valuation_rows)
+  expect sheet.size <= id_bytes + 150 * sheet.lines().size
+}
