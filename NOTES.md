@@ -43,4 +43,5 @@
 - Columns may be in any order and their names in any case. Other columns and blank rows are ignored.
 - A file that isn't a regular table is refused. Apart from empty lines, the header comes first, names
   no column twice, and has as many cells as every row, even a blank one.
+- A claim's id that's over 78 columns wide is shown whole, and pushes its own figures out of line.
 - Employers and claims are sorted by id, byte by byte, and policies by valuation date and then id.

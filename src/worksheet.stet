@@ -52,7 +52,21 @@ fn loss_table(take claims: List<List<Text>>, actual: Losses, expected: Losses) -
   rows.append(claims)
   rows.push(loss_row("Actual", "", actual))
   rows.push(loss_row("Expected", "", expected))
-  unicode.format_table(rows, [:left, :left, :right, :right, :right])
+
+  width = label_width(rows)
+  figures = unicode.format_table(rows.map(row => copy row[1..]), [:left, :right, :right, :right])
+  var shown = ""
+  for at, line in figures.lines() { shown.add("{unicode.pad_end(rows[at][0], width)}  {line}\n") }
+  shown
+}
+
+const max_label_width = 80
+
+// A label that's too wide sticks out of its column, since padding every row to match it could make
+// the output far larger than the files.
+fn label_width(rows: [List<Text>]) -> Int {
+  widths = rows.map(row => unicode.display_width(row[0]))
+  widths.filter(width => width <= max_label_width).max() else panic("the totals' labels are short")
 }
 
 fn loss_row(label: Str, valued_on: Str, losses: Losses) -> List<Text> {
