@@ -57,7 +57,7 @@ worksheets. They stop at the Rust store, and at the layout of a worksheet.
 - If neither total, primary or excess, is above its expected amount, as with no losses, the mod is at
   most 1.00. If neither is below, it's at least 1.00.
 - An employer is refused only if a sum reaches 2^63 cents, or its expected losses and the ballast are
-  both zero.
+  both zero. That the sum is one of its own totals is only tested.
 
 **Larger losses** (src/fairness.stet)
 - With the same options and expected losses, raising the values that claims count at never lowers
@@ -66,7 +66,8 @@ worksheets. They stop at the Rust store, and at the layout of a worksheet.
 **The command** (src/main.stet)
 - Every employer is rated with the split point, weight and ballast that were given. The output is one
   worksheet for each, laid out from that employer's rating, with only a divider between them.
-- A run whose data is refused prints no worksheets.
+- Data is refused only if reading and joining the files, or rating an employer, refused it. That run
+  prints no worksheets, and doesn't exit with 0.
 
 ## What's checked as it runs
 Every answer from the Rust store is checked to be for the claim that was asked about, and dated on or

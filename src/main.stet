@@ -125,6 +125,9 @@ fn run(options: Options) {
 
   claim if fails Failure.refused(_) { io.printed() == "" }
 
+  // It has no reasons of its own to refuse the data.
+  claim if fails Failure.refused(_) { Book.read failed _ or rating.rate failed _ }
+
   plan = Plan {
     split_point: options.split_point.cents,
     weight: options.weight,
@@ -150,6 +153,18 @@ fn report_error(exit_code: u8, message: Str) -> u8 {
 claim never uses Histories.load except [Book.read]
 
 fn main() -> u8 {
+  // It makes one run, with the options that were parsed, and exits with 0 only if that succeeds.
+  claim before run(used) {
+    last cli.read<Options> returned given and identical(used, given)
+  }
+
+  claim if cli.read<Options> returned _ {
+    run.calls.size == 1 and (result == 0) == (run returned _)
+  }
+
+  // It adds nothing to what the run prints.
+  claim never uses Stdout except [run, cli.read, cli.report]
+
   options = cli.read<Options>("mods", reject_repeats: true) catch e { return cli.report(e) }
   run(options) catch failure {
     return match failure {
