@@ -14,6 +14,14 @@
    refused, since choosing by row order would let a re-sorted file change a mod.
 5. **Does "long-lived" mean that the store outlives a run?** Here it's loaded once, answers every
    policy's query, and saves nothing. The analyst's files are the record.
+6. **Are "Acme Tools" and "ACME Tools" one employer?** Here they're two, each with a mod from its own
+   policies, as are any ids with a visible difference, or with a Cyrillic letter for a Latin one. A
+   fourth file that lists the employers would let a mistyped one be refused.
+7. **Should the files carry a control total?** Without one, lost rows can give a wrong mod and exit
+   with 0. A valuations file that's cut off, even within its last amount, is read as it stands. So
+   are two stray quotes in an ignored column, which make the rows between them part of one cell.
+8. **Should untidy files be accepted?** A line of only spaces, a row of commas above the header, and
+   two ignored columns of one name are each refused, with the line. They could be skipped instead.
 
 ## Rules that must always hold
 1. A claim counts at its last valuation on or before its policy's valuation date, never a later one.
@@ -34,6 +42,8 @@
 - A claim valued at zero counts, and isn't listed as left out. A negative amount is refused, and so is
   an amount or an employer's total of 2^63 cents or more.
 - An employer with no expected losses can't be rated with a ballast of zero, and the run is refused.
+- A date may be followed by `T00:00:00` or ` 00:00:00`, or by a zone such as `Z` or `-05:00`, and means
+  the day as written. Any other time of day is refused.
 - Today's date plays no part, so a valuation date in the future takes the latest value in the file.
 - Ids are case-sensitive, and spaces around a cell are dropped. An id that begins or ends with another
   kind of space is refused, and so is one with nothing visible in it. A control character or a

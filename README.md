@@ -32,8 +32,8 @@ formula is an assumption: see the open questions in [NOTES.md](NOTES.md).
 
 It exits with 1 if the data is refused, and then names the line or the employer and prints no
 worksheets. It exits with 2 for a wrong option or a file that can't be read, and with 3 if output was
-lost. Everything is held in memory: 3 million claims with 15 million valuations took about 40
-seconds, and the largest process used 3.5 GB.
+lost, or 141 if its reader closed the pipe. Everything is held in memory: 3 million claims with 15
+million valuations took about 40 seconds, and the largest process used 3.5 GB.
 
 ## What's proved
 The proofs start at the rows and options as they were parsed, and hold for every run that prints its

@@ -32,6 +32,10 @@ test "a file without its columns is refused, even if it has no rows" {
   expect problem_in("claim,date,value\n") == "1: there's no column named value_cents"
 }
 
+test "a row of commas above the header is refused" {
+  expect problem_in(",,\n{valuations_header}") == "1: there's no column named claim"
+}
+
 test "a name that's on two columns is refused, so neither is picked silently" {
   expect problem_in("claim,date,value_cents,{each("value_cents", " Value_Cents", "note,note")}\n")
     == "1: two columns have the same name"
@@ -62,4 +66,11 @@ test "a date that's impossible or ambiguous is refused" {
   day = each("", "2026-02-29", "01/02/2026", "26-01-02", "2026-01-31T23:00:00-05:00", "46000")
   expect problem_in("{valuations_header}c,{day},1\n")
     == "2: date: must be a date, such as 2026-01-02"
+}
+
+test "a date with midnight or a zone after it is the day as written" {
+  suffix = each("T00:00:00", " 00:00:00", "Z", "+14:00", "-12:00")
+  found = read_valuations("{valuations_header}c,2026-01-31{suffix},1\n")
+  expect found.map(((_, row)) => row.date) == [date("2026-01-31")]
+  expect problem_in("{valuations_header}c,2026-01-31 12:00:00,1\n").starts_with("2: date: ")
 }
