@@ -42,8 +42,8 @@
 - A claim valued at zero counts, and isn't listed as left out. A negative amount is refused, and so is
   an amount or an employer's total of 2^63 cents or more.
 - An employer with no expected losses can't be rated with a ballast of zero, and the run is refused.
-- A date may be followed by `T00:00:00` or ` 00:00:00`, or by a zone such as `Z` or `-05:00`, and means
-  the day as written. Any other time of day is refused.
+- A date may be followed by `T00:00:00` or ` 00:00:00`, or by a zone such as `Z` or `-05:00`, and
+  means the day as written. Any other time of day is refused.
 - Today's date plays no part, so a valuation date in the future takes the latest value in the file.
 - Ids are case-sensitive, and spaces around a cell are dropped. An id that begins or ends with another
   kind of space is refused, and so is one with nothing visible in it. A control character or a
