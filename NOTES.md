@@ -1,19 +1,6 @@
 # Notes
 
 ## Open questions
-1. **Which formula gives the mod?** SPEC.md has none. The program uses the usual split-rating one,
-   `(actual primary + weighted excess + ballast) / (expected losses + ballast)`, where the weighted
-   excess is `weight × actual excess + (1 − weight) × expected excess`. It has no cap on a loss or
-   on the mod, and no discount for medical-only claims.
-2. **Do the split point, weight and ballast differ between employers?** Each is one required option
-   for the whole run. A bureau that picks them by an employer's size has to rate each size band in
-   a run of its own.
-3. **Can a policy have several valuation dates?** SPEC.md says both "dates" and "date". Here a
-   policy has one in each run, and every policy in the file counts toward its employer's mod.
-4. **Which is "last" of two different valuations of a claim on one day?** Neither: the run is
-   refused, since choosing by row order would let a re-sorted file change a mod.
-5. **Does "long-lived" mean that the store outlives a run?** Here it's loaded once, answers every
-   policy's query, and saves nothing. The analyst's files are the record.
 6. **Are "Acme Tools" and "ACME Tools" one employer?** Here they're two, each with a mod from its own
    policies, as are any ids with a visible difference, or with a Cyrillic letter for a Latin one. A
    fourth file that lists the employers would let a mistyped one be refused.
@@ -35,10 +22,16 @@
 7. No employer, policy or claim is there twice under ids that differ only in what can't be seen.
 
 ## Other rules
+- The mod follows the formula in README.md. There's no cap on a loss or on the mod, and no discount
+  for medical-only claims.
+- A run has one split point, one weight and one ballast, for all of its employers.
+- A policy has one valuation date in a run, and every policy in the file counts toward its
+  employer's mod.
+- The store lasts one run, and saves nothing. The analyst's files are the record.
 - A policy or a claim that's listed twice is refused. A claim's id is unique across all policies.
 - A claim whose policy isn't listed is refused, and so is a valuation whose claim isn't.
-- A valuation that's repeated exactly counts once. Two values for one claim and day are refused even
-  if the day is after the policy's valuation date.
+- A valuation that's repeated exactly counts once. Two values for one claim and day are refused,
+  even if the day is after the policy's valuation date.
 - A claim valued at zero counts, and isn't listed as left out. A negative amount is refused, and so is
   an amount or an employer's total of 2^63 cents or more.
 - An employer with no expected losses can't be rated with a ballast of zero, and the run is refused.

@@ -27,8 +27,8 @@ show them as dollars and cents. The weight is from 0 to 1, with up to four decim
     weighted excess = weight × actual excess + (1 − weight) × expected excess
     mod = (actual primary + weighted excess + ballast) / (expected losses + ballast)
 
-The weighted excess is rounded to a cent and the mod to two places, with a half going up. This
-formula is an assumption: see the open questions in [NOTES.md](NOTES.md).
+The weighted excess is rounded to a cent and the mod to two places, with a half going up.
+[NOTES.md](NOTES.md) has the other rules.
 
 It exits with 1 if the data is refused, and then names the line or the employer and prints no
 worksheets. It exits with 2 for a wrong option or a file that can't be read, and with 3 if output was
