@@ -93,6 +93,52 @@ test "a reader that goes away ends the tool with 141" with scenarios {
   })
 }
 
+const example_run = "{files} --split-point 1850000 --weight 0.2 --ballast 3000000"
+const example_policies = """
+  WC-2023-17,Acme Tools,2025-07-01,700000,1700000
+  WC-2024-17,Acme Tools,2026-07-01,800000,1800000
+  WC-2024-52,Birch Bakery,2026-04-01,300000,600000
+
+  """
+
+const example_claims = "C-101,WC-2023-17\nC-102,WC-2023-17\nC-201,WC-2024-17\nC-202,WC-2024-17\n"
+const example_valuations = """
+  C-101,2024-03-15,2500000
+  C-101,2025-07-01,6000000
+  C-101,2026-02-10,9500000
+  C-102,2024-09-30,120050
+  C-201,2025-05-20,500000
+  C-201,2026-06-30,329950
+  C-202,2026-07-02,4000000
+
+  """
+
+const example_worksheets: [u8] = embed "../example/worksheets.txt"
+
+test "a valuations file that's cut off is refused by its control total" with scenarios {
+  cut_off = "C-101,2024-03-15,2500000\nC-101,2025-07-01,60000"
+  with_rows(example_policies, example_claims, cut_off, () => {
+    expect run_command("{example_run} --values-total 22950000")
+      == refusal(1, "v.csv: the rows add up to 2560000 cents, but the control total is 22950000")
+  })
+}
+
+test "a policies file that lost a row is refused by its control total" with scenarios {
+  with_rows(example_policies.lines()[..2].join("\n"), example_claims, example_valuations, () => {
+    expect run_command("{example_run} --values-total 22950000 --expected-total 5900000")
+      == refusal(1, "p.csv: the rows add up to 5000000 cents, but the control total is 5900000")
+  })
+}
+
+test "totals that match change nothing, and count late and repeated rows" with scenarios {
+  repeated = "{example_valuations}C-102,2024-09-30,120050\n"
+  with_rows(example_policies, example_claims, repeated, () => {
+    outcome = run_command("{example_run} --values-total 23070050 --expected-total 5900000")
+    expect outcome.exit_code == 0 and outcome.stderr == ""
+    expect outcome.stdout.bytes == example_worksheets
+  })
+}
+
 fn quoted(id: Str) -> Text { "\"{id.replace("\"", "\"\"")}\"" }
 
 // Writes the three files. The seed picks the order of the rows, and which valuations are repeated.
