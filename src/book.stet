@@ -3,6 +3,7 @@
 import csv
 import ./history { Histories, Store, Valuation }
 import ./losses { Losses }
+import ./money { Cents }
 import ./rating { Employer, Policy }
 import ./rows { ClaimRow, PolicyRow, Problem, Source, ValuationRow }
 import ./spelling { appearance }
@@ -10,11 +11,21 @@ import ./spelling { appearance }
 // Everything is sorted, so that the order of the rows never shows in a worksheet.
 pub type Book { pub readonly employers: List<Employer>, pub readonly store: Store }
 
+// What the sender says that the valuations' values, and the policies' expected losses, add up to.
+pub data ControlTotals { values: Cents? = none, expected: Cents? = none }
+
 type ListedPolicy { line: Int, employer_id: Text, policy: Policy }
 type Mention { id: Text, line: Int }
 
 // In these claims, a file's rows are those that the CSV reader decoded from it.
-pub fn Book.read(policies: Str, claims: Str, valuations: Str) -> Book {
+pub fn Book.read(
+  policies: Str,
+  claims: Str,
+  valuations: Str,
+  _totals: ControlTotals = ControlTotals {},
+) -> Book {
+  claim if succeeds { rows_add_up_to(_totals) }
+
   // The store is loaded once, with every valuation just as it was read.
   claim before Histories.load(loaded) { are_valuation_rows(loaded) }
   claim if succeeds {
@@ -94,6 +105,22 @@ pub fn Book.read(policies: Str, claims: Str, valuations: Str) -> Book {
   refuse_look_alikes(:claims, "claim", claim_lines.map((id, line) => Mention { id, line }))
   store = load_store(valuations, claim_lines)
   Book { employers: group_by_employer(listed), store }
+}
+
+pub spec fn rows_add_up_to(totals: ControlTotals) -> Bool {
+  (if totals.values is some(total) { values_sum() == total })
+    and (if totals.expected is some(total) { expected_sum() == total })
+}
+
+spec fn values_sum() -> Int {
+  csv.Reader.decode<ValuationRow>.calls.sum(call => call.result?.value_cents.cents else 0)
+}
+
+spec fn expected_sum() -> Int {
+  csv.Reader.decode<PolicyRow>.calls.sum(call => match call.result {
+    some(row) => row.expected_primary_cents.cents + row.expected_excess_cents.cents
+    none => 0
+  })
 }
 
 spec fn policy_count(employers: [Employer], id: Text) -> Int {

@@ -1,10 +1,11 @@
 // mods POLICIES CLAIMS VALUATIONS --split-point CENTS --weight WEIGHT --ballast CENTS
+//   [--values-total CENTS] [--expected-total CENTS]
 //
 // Reads the three files, and prints a worksheet for each employer.
 import cli
 import io
 import system
-import ./book { Book }
+import ./book { Book, ControlTotals }
 import ./formula { Plan, Weight }
 import ./history { Histories }
 import ./losses
@@ -17,16 +18,20 @@ import ./worksheet
 data Options {
   // CSV with policy, employer, valuation_date, expected_primary_cents and expected_excess_cents
   policies: cli.File,
-  claims: cli.File,           // CSV with claim and policy
-  valuations: cli.File,       // CSV with claim, date and value_cents
-  split_point: WrittenCents,  // the most of one loss that's primary
-  weight: Weight,             // how far an employer's own excess losses count
-  ballast: WrittenCents,      // added to both actual and expected losses
+  claims: cli.File,             // CSV with claim and policy
+  valuations: cli.File,         // CSV with claim, date and value_cents
+  split_point: WrittenCents,    // the most of one loss that's primary
+  weight: Weight,               // how far an employer's own excess losses count
+  ballast: WrittenCents,        // added to both actual and expected losses
+  values_total: WrittenCents?,  // what value_cents adds up to, over every row of VALUATIONS
+  // what both expected columns add up to, over every row of POLICIES
+  expected_total: WrittenCents?,
 }
 
 Options is cli.Cli {
   policies as "POLICIES", claims as "CLAIMS", valuations as "VALUATIONS"
   split_point as "--split-point CENTS", weight as "--weight WEIGHT", ballast as "--ballast CENTS"
+  values_total as "--values-total CENTS", expected_total as "--expected-total CENTS"
 }
 
 // The ways that a run can fail. Each one holds the message for the user.
@@ -40,7 +45,12 @@ fn read_book(options: Options) -> Book {
   policies = read_file(options.policies)
   claims = read_file(options.claims)
   valuations = read_file(options.valuations)
-  Book.read(policies, claims, valuations) catch problem {
+  totals = ControlTotals {
+    values: options.values_total?.cents,
+    expected: options.expected_total?.cents,
+  }
+
+  Book.read(policies, claims, valuations, totals) catch problem {
     file = match problem.source {
       :policies => options.policies.text()
       :claims => options.claims.text()
@@ -110,12 +120,20 @@ fn run(options: Options) {
   // The worksheets are for the book that was read, with the options just as they were given.
   claim before worksheets_for(used_book, used_plan) {
     is_plan_of(used_plan, options)
-      and any Book.read(_, _, _) returned whole { identical(used_book, whole) }
+      and any Book.read(_, _, _, _) returned whole { identical(used_book, whole) }
   }
 
   claim before rating.rate(_, store, used_plan) {
     is_plan_of(used_plan, options)
-      and any Book.read(_, _, _) returned whole { identical(store, whole.store) }
+      and any Book.read(_, _, _, _) returned whole { identical(store, whole.store) }
+  }
+
+  // No worksheet is printed unless each file adds up to the total that was given for it.
+  claim before print_sheets(_) {
+    book.rows_add_up_to(ControlTotals {
+      values: options.values_total?.cents,
+      expected: options.expected_total?.cents,
+    })
   }
 
   // It prints those worksheets and nothing else, and a run that's refused prints nothing.

@@ -3,11 +3,13 @@ import random
 import server/scenarios { CommandResult, run_command, start_command }
 import ./helpers { Day, claims_header, look_alike_ids, policies_header, valuations_header }
 import ./model { Amount, ModelClaim, ModelPlan, ModelPolicy }
+import ./money { Cents }
 import ./rows
 
 const files = "p.csv c.csv v.csv"
 const usual = "{files} --split-point 500 --weight 0.25 --ballast 1000"
 const one_policy = "p,acme,2026-07-01,200,400\n"
+const two_to_the_63 = "9223372036854775808"
 
 // Runs a test's commands on a machine whose three files have these rows.
 fn with_rows(policies: Str, claims: Str, valuations: Str, scene: fn()) {
@@ -25,6 +27,10 @@ fn with_rows(policies: Str, claims: Str, valuations: Str, scene: fn()) {
 
 fn refusal(exit_code: u8, message: Str) -> CommandResult {
   CommandResult { exit_code, stderr: "mods: {message}\n" }
+}
+
+fn wrong_total(file: Str, sum: i128, total: Int) -> CommandResult {
+  refusal(1, "{file}: the rows add up to {sum} cents, but the control total is {total}")
 }
 
 test "each employer gets a worksheet" with scenarios {
@@ -75,6 +81,12 @@ test "a wrong command line exits with 2" with scenarios {
       ("--ballast", "--split-point 500 --weight 0.25"),
       ("--ballast", "--split-point 500 --weight 0.25 --ballast 1 --ballast 2"),
       ("--split-point", "--split-point 500.00 --weight 0.25 --ballast 1"),
+      ("--values-total", "--split-point 500 --weight 0.25 --ballast 1 --values-total 1.00"),
+      ("--values-total", "--split-point 500 --weight 0.25 --ballast 1 --values-total -1"),
+      (
+        "--expected-total",
+        "--split-point 1 --weight 1 --ballast 1 --expected-total {two_to_the_63}",
+      ),
       ("--weight", "--split-point 500 --weight 1.01 --ballast 1"),
       ("--weight", "--split-point 500 --weight 0.12345 --ballast 1"),
     ] {
@@ -137,6 +149,75 @@ test "totals that match change nothing, and count late and repeated rows" with s
     expect outcome.exit_code == 0 and outcome.stderr == ""
     expect outcome.stdout.bytes == example_worksheets
   })
+}
+
+// A control total, by how it compares with its file's sum.
+type Given = absent | exact | cent_more | cent_less | other(Amount)
+
+fn Given.total(self, sum: i128) -> Cents? {
+  match self {
+    :absent => none
+    :exact => Cents.of(sum)
+    :cent_more => Cents.of(sum + 1)
+    :cent_less => Cents.of(sum - 1)
+    :other(amount) => amount.cents()
+  }
+}
+
+test "a total refuses just the runs whose rows don't add up to it, and changes no other" (
+  expected: List<(Amount, Amount)>,
+  values: List<(Day, Amount, Bool)>,
+  given: (Given, Given),
+) with scenarios {
+  var policies = "p,acme,2025-12-31,0,0\n", expected_sum: i128 = 0
+  for at, (primary, excess) in expected {
+    policies.add("p{at},e{at},2025-12-31,{primary.cents()},{excess.cents()}\n")
+    expected_sum += primary.cents() + excess.cents()
+  }
+
+  var claims = "", valuations = "", values_sum: i128 = 0
+  for at, (day, value, is_repeated) in values {
+    times = if is_repeated { 2 } else { 1 }
+    claims.add("c{at},p\n")
+    valuations.add("c{at},{day.text},{value.cents()}\n".repeat(times))
+    values_sum += value.cents() * times
+  }
+
+  var command = copy usual, refusals = List<CommandResult>()
+  for (option, file, sum, total) in [
+    ("--expected-total", "p.csv", expected_sum, given.0.total(expected_sum)),
+    ("--values-total", "v.csv", values_sum, given.1.total(values_sum)),
+  ] {
+    cents = total else continue
+    command.add(" {option} {cents}")
+    if cents != sum { refusals.push(wrong_total(file, sum, cents)) }
+  }
+
+  with_rows(policies, claims, valuations, () => {
+    outcome = run_command(command)
+    if refusals.is_empty() {
+      expect outcome == run_command(usual)
+    } else {
+      expect refusals.has(outcome)
+    }
+  })
+}
+
+// Each sum is 2^64 + 5, which would match 5 if it wrapped, or the largest amount if it were capped.
+test "a sum of 2^63 or more matches nothing, and is fine without its option" with scenarios {
+  most = Int.max_value()
+  with_rows(
+    "p,acme,2026-07-01,{most},0\nq,birch,2026-07-01,0,{most}\nr,zinc,2026-07-01,3,4\n",
+    "a,p\n",
+    "a,2026-01-01,{most}\na,2026-01-02,{most}\na,2026-01-03,7\n",
+    () => {
+      expect run_command(usual).exit_code == 0
+      (option, file) = each(("--expected-total", "p.csv"), ("--values-total", "v.csv"))
+      total = each(5, most)
+      expect run_command("{usual} {option} {total}")
+        == wrong_total(file, 18_446_744_073_709_551_621, total)
+    },
+  )
 }
 
 fn quoted(id: Str) -> Text { "\"{id.replace("\"", "\"\"")}\"" }
