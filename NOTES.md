@@ -4,9 +4,6 @@
 6. **Are "Acme Tools" and "ACME Tools" one employer?** Here they're two, each with a mod from its own
    policies, as are any ids with a visible difference, or with a Cyrillic letter for a Latin one. A
    fourth file that lists the employers would let a mistyped one be refused.
-7. **Should the files carry a control total?** Without one, lost rows can give a wrong mod and exit
-   with 0. A valuations file that's cut off, even within its last amount, is read as it stands. So
-   are two stray quotes in an ignored column, which make the rows between them part of one cell.
 8. **Should untidy files be accepted?** A line of only spaces, a row of commas above the header, and
    two ignored columns of one name are each refused, with the line. They could be skipped instead.
 
@@ -20,6 +17,8 @@
 6. Larger losses never earn a lower mod, whether a claim is raised or one is added. An employer with
    no losses never gets a mod above 1.00.
 7. No employer, policy or claim is there twice under ids that differ only in what can't be seen.
+8. A run that's given a control total prints worksheets only if that file's rows add up to exactly
+   that total.
 
 ## Other rules
 - The mod follows the formula in README.md. There's no cap on a loss or on the mod, and no discount
@@ -34,6 +33,7 @@
   even if the day is after the policy's valuation date.
 - A claim valued at zero counts, and isn't listed as left out. A negative amount is refused, and so is
   an amount or an employer's total of 2^63 cents or more.
+- A file's sum of 2^63 cents or more matches no control total, and is fine without one.
 - An employer with no expected losses can't be rated with a ballast of zero, and the run is refused.
 - A date may be followed by `T00:00:00` or ` 00:00:00`, or by a zone such as `Z` or `-05:00`, and
   means the day as written. Any other time of day is refused.

@@ -30,7 +30,16 @@ show them as dollars and cents. The weight is from 0 to 1, with up to four decim
 The weighted excess is rounded to a cent and the mod to two places, with a half going up.
 [NOTES.md](NOTES.md) has the other rules.
 
-It exits with 1 if the data is refused, and then names the line or the employer and prints no
+**Without control totals, lost rows can go unnoticed,** and give a wrong mod: a file that was cut off
+can still be valid. So give the sender's totals, with either or both of these options. The run is
+refused if a sum differs by even a cent.
+
+| Option | What has to add up to it |
+|-|-|
+| `--values-total CENTS` | `value_cents` on every row of the valuations file, even a repeated or late one |
+| `--expected-total CENTS` | Both expected columns, on every row of the policies file |
+
+It exits with 1 if the data is refused, and then names the file, the line or the employer and prints no
 worksheets. It exits with 2 for a wrong option or a file that can't be read, and with 3 if output was
 lost, or 141 if its reader closed the pipe. Everything is held in memory: 3 million claims with 15
 million valuations took about 40 seconds, and the largest process used 3.5 GB.

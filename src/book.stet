@@ -22,9 +22,9 @@ pub fn Book.read(
   policies: Str,
   claims: Str,
   valuations: Str,
-  _totals: ControlTotals = ControlTotals {},
+  totals: ControlTotals = ControlTotals {},
 ) -> Book {
-  claim if succeeds { rows_add_up_to(_totals) }
+  claim if succeeds { rows_add_up_to(totals) }
 
   // The store is loaded once, with every valuation just as it was read.
   claim before Histories.load(loaded) { are_valuation_rows(loaded) }
@@ -94,7 +94,7 @@ pub fn Book.read(
     }
   }
 
-  var listed = read_policies(policies)
+  var listed = read_policies(policies, totals.expected)
   refuse_look_alikes(:policies, "policy", listed.map((id, each) => Mention { id, line: each.line }))
   refuse_look_alikes(:policies, "employer", listed.map((_, each) => Mention {
     id: each.employer_id,
@@ -103,7 +103,7 @@ pub fn Book.read(
 
   claim_lines = add_claims(claims, edit listed)
   refuse_look_alikes(:claims, "claim", claim_lines.map((id, line) => Mention { id, line }))
-  store = load_store(valuations, claim_lines)
+  store = load_store(valuations, claim_lines, totals.values)
   Book { employers: group_by_employer(listed), store }
 }
 
@@ -157,7 +157,19 @@ spec fn are_valuation_rows(valuations: [Valuation]) -> Bool {
   }
 }
 
-fn read_policies(text: Str) -> Map<Text, ListedPolicy> {
+// A file that lost rows can still be valid, so only its sender's total can show the loss.
+fn refuse_wrong_total(source: Source, sum: i128, control_total: Cents?) {
+  if control_total is some(total) and sum != total {
+    fail Problem {
+      source,
+      line: none,
+      message: "the rows add up to {sum} cents, but the control total is {total}",
+    }
+  }
+}
+
+fn read_policies(text: Str, control_total: Cents?) -> Map<Text, ListedPolicy> {
+  claim if succeeds and control_total is some(total) { expected_sum() == total }
   claim if succeeds {
     every id: Text { policy_row_count(id) == Int(result.has(id)) }
   }
@@ -172,7 +184,7 @@ fn read_policies(text: Str) -> Map<Text, ListedPolicy> {
     }
   }
 
-  var listed = Map<Text, ListedPolicy>()
+  var listed = Map<Text, ListedPolicy>(), sum: i128 = 0
   rows.for_each<PolicyRow>(:policies, text, (row, line) => {
     if listed.get(row.policy) is some(earlier) {
       fail Problem(:policies, line, "policy {row.policy} is already on line {earlier.line}")
@@ -186,8 +198,10 @@ fn read_policies(text: Str) -> Map<Text, ListedPolicy> {
 
     policy = Policy { id: row.policy, valuation_date: row.valuation_date, expected, claim_ids: [] }
     listed[row.policy] = ListedPolicy { line, employer_id: row.employer, policy }
+    sum += expected.total
   })
 
+  refuse_wrong_total(:policies, sum, control_total)
   listed
 }
 
@@ -258,12 +272,13 @@ fn refuse_look_alikes(source: Source, noun: Str, mentions: [Mention]) {
   }
 }
 
-fn load_store(text: Str, claim_lines: Map<Text, Int>) -> Store {
+fn load_store(text: Str, claim_lines: Map<Text, Int>, control_total: Cents?) -> Store {
+  claim if succeeds and control_total is some(total) { values_sum() == total }
   claim if succeeds {
     every csv.Reader.decode<ValuationRow>(_) returned row { claim_lines.has(row.claim_id) }
   }
 
-  var valuations = List<Valuation>(), lines = List<Int>()
+  var valuations = List<Valuation>(), lines = List<Int>(), sum: i128 = 0
   rows.for_each<ValuationRow>(:valuations, text, (row, line) => {
     if not claim_lines.has(row.claim_id) {
       fail Problem(:valuations, line, "claim {row.claim_id} isn't in the claims file")
@@ -276,8 +291,10 @@ fn load_store(text: Str, claim_lines: Map<Text, Int>) -> Store {
     })
 
     lines.push(line)
+    sum += row.value_cents.cents
   })
 
+  refuse_wrong_total(:valuations, sum, control_total)
   Histories.load(valuations) catch conflict {
     later = valuations[conflict.second]
     earlier_line = lines[conflict.first]

@@ -57,7 +57,8 @@ fn read_book(options: Options) -> Book {
       :valuations => options.valuations.text()
     }
 
-    fail Failure.refused("{file}:{problem.line}: {problem.message}")
+    place = if problem.line is some(line) { "{file}:{line}" } else { "{file}" }
+    fail Failure.refused("{place}: {problem.message}")
   }
 }
 

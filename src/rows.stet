@@ -7,8 +7,8 @@ import ./spelling { is_visible }
 
 pub type Source = policies | claims | valuations
 
-// Something in a file that stops the run.
-pub data Problem { source: Source, line: Int, message: Text }
+// Something in a file that stops the run. It has no line if it's about the whole file.
+pub data Problem { source: Source, line: Int?, message: Text }
 
 pub fn Problem.new(source: Source, line: Int, take message: Text) -> Problem {
   Problem { source, line, message }

@@ -8,7 +8,10 @@ fn read_valuations(text: Str) -> List<(Int, ValuationRow)> {
 }
 
 fn problem_in(text: Str) -> Text {
-  _ = read_valuations(text) catch problem { return "{problem.line}: {problem.message}" }
+  _ = read_valuations(text) catch problem {
+    return "{problem.line else panic("a row has a line")}: {problem.message}"
+  }
+
   "none"
 }
 

@@ -18,7 +18,8 @@ awk -v employers="$employers" 'BEGIN {
   }
 }'
 
-"$PROGRAM" p.csv c.csv v.csv --split-point 200000 --weight 0.5 --ballast 500000 > out
+"$PROGRAM" p.csv c.csv v.csv --split-point 200000 --weight 0.5 --ballast 500000 \
+  --values-total "$((employers * 15000000))" --expected-total "$((employers * 2000000))" > out
 
 # Nine claims count at 3,000 dollars, so the mod is (18,000 + 9,500 + 5,000) / (20,000 + 5,000).
 test "$(grep -c '^Employer .*: modification 1\.30$' out)" = "$employers"
