@@ -151,6 +151,43 @@ test "totals that match change nothing, and count late and repeated rows" with s
   })
 }
 
+test "a slip in capitals or spaces doesn't split an employer" with scenarios {
+  (first, second) = each(
+    ("Acme Tools", "ACME Tools"),
+    ("Acme Tools", "Acme  Tools"),
+    ("Caf\u{e9} Rouge", "CAF\u{c9}  ROUGE"),
+  )
+  policies = [first, "Birch Bakery", second].map(id => "of {id},{id},2026-07-01,300000,600000\n")
+  with_rows(policies.join(""), "", "", () => {
+    expect run_command(example_run) == refusal(
+      1,
+      "p.csv:4: employer {second} looks like the one on line 2, but its characters differ",
+    )
+  })
+}
+
+test "other spellings stay apart and print as written, as do policies and claims" with scenarios {
+  with_rows(
+    "wc-1,ACME  Tools,2026-07-01,300000,600000\nWC-1,AcmeTools,2026-07-01,300000,600000\n",
+    "c-1,WC-1\nC-1,WC-1\n",
+    "C-1,2026-01-15,200000\nc-1,2026-02-15,100000\n",
+    () => {
+      outcome = run_command(example_run)
+      expect outcome.exit_code == 0 and outcome.stderr == ""
+      expect outcome.stdout.lines()
+          .filter(line => line.contains("Tools") or line.contains("-1 ") or line.contains("-1,"))
+        == [
+          "Employer ACME  Tools: modification 0.89",
+          "Policy wc-1, valued as of 2026-07-01",
+          "Employer AcmeTools: modification 0.97",
+          "Policy WC-1, valued as of 2026-07-01",
+          "  C-1       2026-01-15  2,000.00  2,000.00      0.00",
+          "  c-1       2026-02-15  1,000.00  1,000.00      0.00",
+        ]
+    },
+  )
+}
+
 // A control total, by how it compares with its file's sum.
 type Given = absent | exact | cent_more | cent_less | other(Amount)
 
