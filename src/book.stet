@@ -1,12 +1,13 @@
 // Joins the three files into a book of employers and a store of valuations. It refuses any row that
 // doesn't join up, since a mistyped id would otherwise drop a loss or count one twice.
 import csv
+import unicode
 import ./history { Histories, Store, Valuation }
 import ./losses { Losses }
 import ./money { Cents }
 import ./rating { Employer, Policy }
 import ./rows { ClaimRow, PolicyRow, Problem, Source, ValuationRow }
-import ./spelling { appearance }
+import ./spelling { appearance, employer_key }
 
 // Everything is sorted, so that the order of the rows never shows in a worksheet.
 pub type Book { pub readonly employers: List<Employer>, pub readonly store: Store }
@@ -92,6 +93,15 @@ pub fn Book.read(
           and (claim_count(result.employers, one) == 0 or claim_count(result.employers, other) == 0)
       }
     }
+  }
+
+  // Nor is an employer there twice under ids that differ in capitals or in a run of spaces.
+  claim if succeeds {
+    result.employers.all_distinct(employer => employer_key(employer.id))
+  }
+
+  claim if succeeds {
+    result.employers.all_distinct(employer => unicode.fold_simple(employer.id))
   }
 
   var listed = read_policies(policies, totals.expected)

@@ -100,27 +100,38 @@ test "an id with nothing visible in it is blank" {
   }
 }
 
-// The pieces of a generated id, each with what a person sees of it.
-table Piece        | written: Str | seen: Str {
-  e                | "e"          | "e"
-  capital          | "E"          | "E"
-  accented         | "\u{e9}"     | "\u{e9}"
-  accent_after     | "e\u{301}"   | "\u{e9}"
-  space            | " "          | " "
-  no_break_space   | "\u{a0}"     | " "
-  tab              | "\t"         | " "
-  zero_width_space | "\u{200b}"   | ""
-  byte_order_mark  | "\u{feff}"   | ""
-  soft_hyphen      | "\u{ad}"     | ""
-  direction_mark   | "\u{200e}"   | ""
-  control          | "\u{1f}"     | ""
+// The pieces of a generated id, each with what a person sees of it, and that without its capitals.
+table Piece        | written: Str | seen: Str  | caseless: Str {
+  e                | "e"          | "e"        | "e"
+  capital          | "E"          | "E"        | "e"
+  accented         | "\u{e9}"     | "\u{e9}"   | "\u{e9}"
+  accent_after     | "e\u{301}"   | "\u{e9}"   | "\u{e9}"
+  accented_capital | "\u{c9}"     | "\u{c9}"   | "\u{e9}"
+  j_caron          | "\u{1f0}"    | "\u{1f0}"  | "\u{1f0}"
+  capital_j_caron  | "J\u{30c}"   | "J\u{30c}" | "\u{1f0}"
+  space            | " "          | " "        | " "
+  parted_spaces    | " \u{200b} " | "  "       | "  "
+  no_break_space   | "\u{a0}"     | " "        | " "
+  tab              | "\t"         | " "        | " "
+  zero_width_space | "\u{200b}"   | ""         | ""
+  byte_order_mark  | "\u{feff}"   | ""         | ""
+  soft_hyphen      | "\u{ad}"     | ""         | ""
+  direction_mark   | "\u{200e}"   | ""         | ""
+  control          | "\u{1f}"     | ""         | ""
 }
 
 type Pieces = List<Piece> where it.size <= 2
 type Column = employer | policy | claim_id
 
 fn written(pieces: Pieces) -> Text { "x{pieces.map(piece => piece.written).join("")}x" }
-fn seen(pieces: Pieces) -> Text { pieces.map(piece => piece.seen).join("") }
+
+// What counts when two ids in that column are compared.
+fn compared(column: Column, pieces: Pieces) -> Text {
+  if column is not :employer { return pieces.map(piece => piece.seen).join("") }
+  var caseless = pieces.map(piece => piece.caseless).join("")
+  while caseless.contains("  ") { caseless = caseless.replace("  ", " ") }
+  caseless
+}
 
 // Lists the ids in one column, on rows that are otherwise different.
 fn book_with(column: Column, ids: [Text]) -> Book {
@@ -145,7 +156,9 @@ test "ids are refused just when two look the same and aren't, at the later one's
   }
 
   for at, id in ids {
-    if ids[..at].find_where(other => other != id and seen(other) == seen(id)) is some(earlier) {
+    key = compared(column, id)
+    if ids[..at].find_where(other => other != id and compared(column, other) == key)
+        is some(earlier) {
       _ = book_with(column, ids.map(written)) catch problem {
         expect problem.line == at + 2 and problem.message.contains("line {earlier + 2},")
         return
@@ -156,4 +169,23 @@ test "ids are refused just when two look the same and aren't, at the later one's
   }
 
   _ = book_with(column, ids.map(written))
+}
+
+test "no two letters that fold to one are two employers, with or without an accent after them" {
+  accent = each("", "\u{301}")
+  for pair in unicode.case_pairs().chunks(2) {
+    ids = pair.map(code => "x{Char.of(u32(code)) else panic("it's a character")}{accent}")
+    expect book_with(:employer, ids) fails Problem { source: :policies, line: 3, .. }
+  }
+}
+
+test "employers that simple case folding keeps apart are two" {
+  (one, other) = each(
+    ("Stra\u{df}e", "STRASSE"),
+    ("\u{fb01}rm", "firm"),
+    ("\u{130}pek", "ipek"),
+    ("I\u{15f}\u{131}k", "I\u{15e}IK"),
+    ("\u{39c}\u{3ac}\u{3b9}\u{3bf}\u{3c2}", "\u{39c}\u{3b1}\u{3af}\u{3bf}\u{3c2}"),
+  )
+  expect book_with(:employer, [one, other]).employers.size == 2
 }

@@ -14,3 +14,9 @@ pub fn appearance(id: Str) -> Text {
 pub fn is_visible(char: Char) -> Bool {
   not (char.is_space() or char.is_unsafe_to_print() or unicode.is_default_ignorable(char))
 }
+
+// Two employers' ids may be one name, typed in two ways, if this is equal for both.
+pub fn employer_key(id: Str) -> Text {
+  // Accents come apart first, since some letters have a one-character form in only one case.
+  unicode.fold_simple(unicode.nfd(appearance(id))).words().list().join(" ")
+}
