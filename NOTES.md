@@ -1,9 +1,6 @@
 # Notes
 
 ## Open questions
-6. **Are "Acme Tools" and "ACME Tools" one employer?** Here they're two, each with a mod from its own
-   policies, as are any ids with a visible difference, or with a Cyrillic letter for a Latin one. A
-   fourth file that lists the employers would let a mistyped one be refused.
 8. **Should untidy files be accepted?** A line of only spaces, a row of commas above the header, and
    two ignored columns of one name are each refused, with the line. They could be skipped instead.
 
@@ -19,6 +16,8 @@
 7. No employer, policy or claim is there twice under ids that differ only in what can't be seen.
 8. A run that's given a control total prints worksheets only if that file's rows add up to exactly
    that total.
+9. No two worksheets are for employers whose ids differ only in capitals, in how many spaces stand
+   together, or in what can't be seen.
 
 ## Other rules
 - The mod follows the formula in README.md. There's no cap on a loss or on the mod, and no discount
@@ -38,11 +37,13 @@
 - A date may be followed by `T00:00:00` or ` 00:00:00`, or by a zone such as `Z` or `-05:00`, and
   means the day as written. Any other time of day is refused.
 - Today's date plays no part, so a valuation date in the future takes the latest value in the file.
-- Ids are case-sensitive, and spaces around a cell are dropped. An id that begins or ends with another
-  kind of space is refused, and so is one with nothing visible in it. A control character or a
-  direction mark in an id is shown as U+FFFD.
+- Policy and claim ids are case-sensitive. Spaces around a cell are dropped. An id that begins or ends
+  with another kind of space is refused, and so is one with nothing visible in it. A control character
+  or a direction mark in an id is shown as U+FFFD.
 - Two employers, two policies or two claims are refused if their ids differ only in invisible
   characters, in the kind of a space, or in how an accent is encoded. Either spelling alone is fine.
+- Capitals in an employer's id go by Unicode's simple case folding, so `É` matches `é`, but `SS`
+  doesn't match `ß`, nor `İ` match `i`.
 - Columns may be in any order and their names in any case. Other columns and blank rows are ignored.
 - A file that isn't a regular table is refused. Apart from empty lines, the header comes first, names
   no column twice, and has as many cells as every row, even a blank one.

@@ -39,6 +39,10 @@ refused if a sum differs by even a cent.
 | `--values-total CENTS` | `value_cents` on every row of the valuations file, even a repeated or late one |
 | `--expected-total CENTS` | Both expected columns, on every row of the policies file |
 
+Two employer ids that differ only in capitals, in how many spaces stand together or in what can't be
+seen are refused, with both lines. **Other misspellings aren't caught:** `AcmeTools` and `Acme Tools`
+are two employers, each with a mod from its own policies.
+
 It exits with 1 if the data is refused, and then names the file, the line or the employer and prints no
 worksheets. It exits with 2 for a wrong option or a file that can't be read, and with 3 if output was
 lost, or 141 if its reader closed the pipe. Everything is held in memory: 3 million claims with 15

@@ -105,14 +105,17 @@ pub fn Book.read(
   }
 
   var listed = read_policies(policies, totals.expected)
-  refuse_look_alikes(:policies, "policy", listed.map((id, each) => Mention { id, line: each.line }))
-  refuse_look_alikes(:policies, "employer", listed.map((_, each) => Mention {
-    id: each.employer_id,
-    line: each.line,
-  }))
+  policy_ids = listed.map((id, each) => Mention { id, line: each.line })
+  refuse_look_alikes(:policies, "policy", policy_ids, appearance)
+  refuse_split_employers(listed)
 
   claim_lines = add_claims(claims, edit listed)
-  refuse_look_alikes(:claims, "claim", claim_lines.map((id, line) => Mention { id, line }))
+  refuse_look_alikes(
+    :claims,
+    "claim",
+    claim_lines.map((id, line) => Mention { id, line }),
+    appearance,
+  )
   store = load_store(valuations, claim_lines, totals.values)
   Book { employers: group_by_employer(listed), store }
 }
@@ -258,20 +261,27 @@ fn add_claims(text: Str, edit policies: Map<Text, ListedPolicy>) -> Map<Text, In
   claim_lines
 }
 
-// Ids that look the same may be meant as one or as two, and either guess could give a wrong mod.
-fn refuse_look_alikes(source: Source, noun: Str, mentions: [Mention]) {
+fn refuse_split_employers(policies: Map<Text, ListedPolicy>) {
+  mentions = policies.map((_, listed) => Mention { id: listed.employer_id, line: listed.line })
+  refuse_look_alikes(:policies, "employer", mentions, employer_key)
+
+  // The key misses one pair of capitals. Greek's iota subscript folds to a full iota, but only the
+  // subscript is moved past an accent that follows it.
+  refuse_look_alikes(:policies, "employer", mentions, unicode.fold_simple)
+}
+
+// Ids with the same key may be meant as one or as two, and either guess could give a wrong mod.
+fn refuse_look_alikes(source: Source, noun: Str, mentions: [Mention], key: fn(Str) -> Text) {
   claim succeeds == every one in mentions, other in mentions {
-    if appearance(one.id) == appearance(other.id) { one.id == other.id }
+    if key(one.id) == key(other.id) { one.id == other.id }
   }
 
   var first_seen = Map<Text, Mention>()
   for at, mention in mentions {
-    invariant every done in mentions[..at] { first_seen.get(appearance(done.id))?.id == done.id }
-    invariant every seen, first in first_seen {
-      mentions.has(first) and appearance(first.id) == seen
-    }
+    invariant every done in mentions[..at] { first_seen.get(key(done.id))?.id == done.id }
+    invariant every seen, first in first_seen { mentions.has(first) and key(first.id) == seen }
 
-    first = first_seen.get_or_insert(appearance(mention.id), mention)
+    first = first_seen.get_or_insert(key(mention.id), mention)
     if first.id != mention.id {
       fail Problem(
         source,

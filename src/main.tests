@@ -290,6 +290,12 @@ fn compare_with_model(policies: [ModelPolicy], plan: ModelPlan, seeds: (u8, u8))
   with_rows("", "", "", () => {
     write_book(policies, seeds.0)
     outcome = run_command(command)
+    if model.splits_an_employer(policies) {
+      expect outcome.exit_code == 1 and outcome.stdout == ""
+      expect outcome.stderr.starts_with("mods: p.csv:") and outcome.stderr.contains(" looks like ")
+      return
+    }
+
     expect CommandResult { ..outcome, stdout: model.without_padding(outcome.stdout) }
       == model.outcome(policies, plan)
 
@@ -351,14 +357,15 @@ fn valued_once(id: Str, value: Amount) -> ModelClaim {
   ModelClaim { id, history: Map.of_pairs([(Day.new_year, value)]) }
 }
 
-// Each id is an employer, a policy and a claim. They're tried apart, and then gathered under one
-// employer or one policy, where their order shows.
+// Each id is a policy and a claim, and an employer unless it respells an earlier one. They're tried
+// apart, and then gathered under one employer or one policy, where their order shows.
 test "ids that look alike are never mixed up" with scenarios {
   var policies = List.filled_by(look_alike_ids.size, at => {
     id = look_alike_ids[at]
     amount = Amount { leading: u16(at + 1), zeros: 3 }
     claims: List<ModelClaim> = [valued_once(id, amount)]
-    ModelPolicy { id, employer: id, day: :new_year, primary: amount, excess: amount, claims }
+    employer = look_alike_ids.first_where(other => model.is_same_employer(other, id)) else id
+    ModelPolicy { id, employer, day: :new_year, primary: amount, excess: amount, claims }
   })
 
   match each(0..3) {

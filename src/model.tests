@@ -124,7 +124,22 @@ fn worksheet(employer: Str, sections: [Section], plan: ModelPlan) -> Text {
     """
 }
 
-// Returns what the command should do, as `without_padding` leaves it.
+// Among the tests' ids, these are the only differences that don't make another employer.
+pub fn is_same_employer(one: Str, other: Str) -> Bool {
+  plain = [one, other].map(id => id.lower_ascii().replace("\u{c9}", "\u{e9}").replace("  ", " "))
+  plain[0] == plain[1]
+}
+
+// Such a run is refused, at lines that depend on the order of the rows.
+pub fn splits_an_employer(policies: [ModelPolicy]) -> Bool {
+  policies.any(
+    one => policies.any(
+      other => one.employer != other.employer and is_same_employer(one.employer, other.employer)
+    )
+  )
+}
+
+// Returns what the command should do otherwise, as `without_padding` leaves it.
 pub fn outcome(policies: [ModelPolicy], plan: ModelPlan) -> CommandResult {
   var employers = List<Text>(), sheets = List<Text>()
   for policy in policies { employers.push_unique(policy.employer) }
