@@ -188,6 +188,49 @@ test "other spellings stay apart and print as written, as do policies and claims
   )
 }
 
+test "blank rows, and unused columns of one name, change nothing" with scenarios {
+  policy = "WC-1,Birch Bakery,2026-07-01,300000,600000\n"
+  with_rows(
+    policy,
+    "C-1,WC-1\nC-2,WC-1\n",
+    "C-1,2026-07-01,2000000\nC-2,2026-07-02,50000\n",
+    () => {
+      tidy = run_command(example_run)
+      expect tidy.stdout.starts_with("Employer Birch Bakery: modification 1.37\n")
+
+      scenarios.write_file("p.csv", ",,,,\n   \n{policies_header}{policy},\n")
+      scenarios.write_file(
+        "c.csv",
+        "claim,note,policy,Note\n  \nC-1,back strain,WC-1,open\n,,,,,,\nC-2,,WC-1,\n",
+      )
+      scenarios.write_file(
+        "v.csv",
+        ",\r\nclaim,date,value_cents\r\n \t \r\nC-1,2026-07-01,2000000\r\n,,,\r\nC-2,2026-07-02,50000\r\n  ",
+      )
+      expect run_command(example_run) == tidy
+    },
+  )
+}
+
+test "a refusal's line counts the blank rows above it" with scenarios {
+  (file, text, message) = each(
+    (
+      "v.csv",
+      ",,\nclaim,date,value_cents\n   \nC-101,2024-03-15,2500000\n,\nC-101,2025-07-01\n",
+      "v.csv:6: a row has a different number of cells than the header",
+    ),
+    (
+      "c.csv",
+      ",,\nclaim,policy,Policy\nC-101,WC-2023-17,WC-2024-17\n",
+      "c.csv:2: two columns have the same name",
+    ),
+  )
+  with_rows(example_policies, example_claims, "", () => {
+    scenarios.write_file(file, text)
+    expect run_command(example_run) == refusal(1, message)
+  })
+}
+
 // A control total, by how it compares with its file's sum.
 type Given = absent | exact | cent_more | cent_less | other(Amount)
 
