@@ -1,3 +1,4 @@
+import random
 import ./helpers { date, valuations_header }
 
 // Returns the rows with their line numbers.
@@ -76,4 +77,83 @@ test "a date with midnight or a zone after it is the day as written" {
   found = read_valuations("{valuations_header}c,2026-01-31{suffix},1\n")
   expect found.map(((_, row)) => row.date) == [date("2026-01-31")]
   expect problem_in("{valuations_header}c,2026-01-31 12:00:00,1\n").starts_with("2: date: ")
+}
+
+table BlankCell | written: Str {
+  empty         | ""
+  spaces        | "  "
+  tab           | "\t"
+  other_spaces  | "\u{a0}\u{3000}\u{b}"
+  quoted        | "\"\""
+  line_break    | "\" \r\n\""
+}
+
+table Unused  | heading: Str | cell: Str {
+  note        | "note"       | "a"
+  capitalized | " Note"      | "\"b,\nc\""
+  unnamed     | ""           | ""
+  near_miss   | "claims"     | "c9"
+}
+
+type Cells = List<BlankCell> where it.size <= 8
+
+// A row with data is either whole, or has one cell too few or too many.
+type Drawn = blank(Cells) | whole(u8) | short | long
+
+data Layout { unused: List<Unused>, seed: u8, has_crlf: Bool, has_last_line_end: Bool }
+
+fn blank_row(cells: Cells) -> Text { cells.map(cell => cell.written).join(",") }
+
+// The seed puts every row's cells in the same order.
+fn Layout.row(self, take cells: List<Text>) -> Text {
+  var rng = random.new(@seed)
+  rng.shuffle(edit cells)
+  cells.join(",")
+}
+
+test "every row with data is read or refused at its own line, whatever is around it" (
+  above: List<Cells>,
+  below: List<Drawn>,
+  layout: Layout,
+) {
+  ending = if layout.has_crlf { "\r\n" } else { "\n" }
+  var text = above.map(cells => blank_row(cells) + ending).join("")
+  text.add(
+    layout.row(["claim", "date", "value_cents"] + layout.unused.map(unused => "{unused.heading}"))
+  )
+
+  var wanted = List<(Int, ValuationRow)>(), bad_lines = List<Int>()
+  for at, drawn in below {
+    text.add(ending)
+    line = text.count("\n") + 1
+    cents = if drawn is :whole(value) { Int(value) } else { 0 }
+    cells = ["c{at}", "2026-01-31", "{cents}"] + layout.unused.map(unused => "{unused.cell}")
+    text.add(match drawn {
+      :blank(blanks) => blank_row(blanks)
+      :whole(_) => layout.row(cells)
+      :short => layout.row(cells[1..])
+      :long => layout.row(cells) + ","
+    })
+
+    if drawn is :short | :long { bad_lines.push(line) }
+    if drawn is :whole(_) {
+      wanted.push(
+        (
+          line,
+          ValuationRow {
+            claim_id: "c{at}",
+            date: date("2026-01-31"),
+            value_cents: WrittenCents { cents },
+          },
+        )
+      )
+    }
+  }
+
+  if layout.has_last_line_end { text.add(ending) }
+  if bad_lines.first() is some(line) {
+    expect problem_in(text) == "{line}: a row has a different number of cells than the header"
+  } else {
+    expect read_valuations(text) == wanted
+  }
 }
