@@ -1,8 +1,7 @@
 # Notes
 
 ## Open questions
-8. **Should untidy files be accepted?** A line of only spaces, a row of commas above the header, and
-   two ignored columns of one name are each refused, with the line. They could be skipped instead.
+None.
 
 ## Rules that must always hold
 1. A claim counts at its last valuation on or before its policy's valuation date, never a later one.
@@ -18,6 +17,7 @@
    that total.
 9. No two worksheets are for employers whose ids differ only in capitals, in how many spaces stand
    together, or in what can't be seen.
+10. Blank rows and unused columns never change the output, and no row with data is ever skipped.
 
 ## Other rules
 - The mod follows the formula in README.md. There's no cap on a loss or on the mod, and no discount
@@ -44,8 +44,12 @@
   characters, in the kind of a space, or in how an accent is encoded. Either spelling alone is fine.
 - Capitals in an employer's id go by Unicode's simple case folding, so `É` matches `é`, but `SS`
   doesn't match `ß`, nor `İ` match `i`.
-- Columns may be in any order and their names in any case. Other columns and blank rows are ignored.
-- A file that isn't a regular table is refused. Apart from empty lines, the header comes first, names
-  no column twice, and has as many cells as every row, even a blank one.
+- Columns may be in any order and their names in any case. Unused columns may share a name.
+- A row is blank if its cells are all empty or white space, which includes zero-width spaces. It's
+  skipped wherever it stands, however many cells it has. A row with data only in an unused column
+  isn't blank, and is refused for the cells that it lacks.
+- The header is the first row that isn't blank. A file is refused if it has none, if a needed column
+  is missing or named twice, or if a row with data has more or fewer cells than the header.
+- A line number in a message counts every line of the file, skipped or not.
 - A claim's id that's over 78 columns wide is shown whole, and pushes its own figures out of line.
 - Employers and claims are sorted by id, byte by byte, and policies by valuation date and then id.

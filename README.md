@@ -13,7 +13,7 @@ Building needs Stet, cargo and a C compiler. Keep the folder main.foreign beside
       --split-point 1850000 --weight 0.2 --ballast 3000000
 
 That prints [example/worksheets.txt](example/worksheets.txt). The three files are UTF-8 CSV, with a
-header row:
+header row. Blank rows and other columns are ignored.
 
 | File | Columns |
 |-|-|

@@ -1,6 +1,5 @@
 // Joins the three files into a book of employers and a store of valuations. It refuses any row that
 // doesn't join up, since a mistyped id would otherwise drop a loss or count one twice.
-import csv
 import unicode
 import ./history { Histories, Store, Valuation }
 import ./losses { Losses }
@@ -18,7 +17,7 @@ pub data ControlTotals { values: Cents? = none, expected: Cents? = none }
 type ListedPolicy { line: Int, employer_id: Text, policy: Policy }
 type Mention { id: Text, line: Int }
 
-// In these claims, a file's rows are those that the CSV reader decoded from it.
+// In these claims, a file's rows are those that were read from it.
 pub fn Book.read(
   policies: Str,
   claims: Str,
@@ -44,7 +43,7 @@ pub fn Book.read(
   claim if succeeds {
     every employer in result.employers {
       every policy in employer.policies {
-        any csv.Reader.decode<PolicyRow>(_) returned row { is_policy_row(employer.id, policy, row) }
+        any PolicyRow.read(_) returned row { is_policy_row(employer.id, policy, row) }
       }
     }
   }
@@ -60,9 +59,7 @@ pub fn Book.read(
     every employer in result.employers {
       every policy in employer.policies {
         every id in policy.claim_ids {
-          any csv.Reader.decode<ClaimRow>(_) returned row {
-            row.claim_id == id and row.policy == policy.id
-          }
+          any ClaimRow.read(_) returned row { row.claim_id == id and row.policy == policy.id }
         }
       }
     }
@@ -70,9 +67,7 @@ pub fn Book.read(
 
   // No valuation is for a claim that the book lacks.
   claim if succeeds {
-    every csv.Reader.decode<ValuationRow>(_) returned row {
-      claim_count(result.employers, row.claim_id) == 1
-    }
+    every ValuationRow.read(_) returned row { claim_count(result.employers, row.claim_id) == 1 }
   }
 
   // No employer is split in two, or is there without a policy.
@@ -126,11 +121,11 @@ pub spec fn rows_add_up_to(totals: ControlTotals) -> Bool {
 }
 
 spec fn values_sum() -> Int {
-  csv.Reader.decode<ValuationRow>.calls.sum(call => call.result?.value_cents.cents else 0)
+  ValuationRow.read.calls.sum(call => call.result?.value_cents.cents else 0)
 }
 
 spec fn expected_sum() -> Int {
-  csv.Reader.decode<PolicyRow>.calls.sum(call => match call.result {
+  PolicyRow.read.calls.sum(call => match call.result {
     some(row) => row.expected_primary_cents.cents + row.expected_excess_cents.cents
     none => 0
   })
@@ -153,15 +148,15 @@ spec fn is_policy_row(employer_id: Text, policy: Policy, row: PolicyRow) -> Bool
 }
 
 spec fn policy_row_count(id: Text) -> Int {
-  csv.Reader.decode<PolicyRow>.calls.count(call => call.result is some(row) and row.policy == id)
+  PolicyRow.read.calls.count(call => call.result is some(row) and row.policy == id)
 }
 
 spec fn claim_row_count(id: Text) -> Int {
-  csv.Reader.decode<ClaimRow>.calls.count(call => call.result is some(row) and row.claim_id == id)
+  ClaimRow.read.calls.count(call => call.result is some(row) and row.claim_id == id)
 }
 
 spec fn are_valuation_rows(valuations: [Valuation]) -> Bool {
-  calls = csv.Reader.decode<ValuationRow>.calls
+  calls = ValuationRow.read.calls
   valuations.size == calls.size and every at, call in calls {
     call.result is some(row)
       and valuations[at].claim_id == row.claim_id
@@ -191,28 +186,30 @@ fn read_policies(text: Str, control_total: Cents?) -> Map<Text, ListedPolicy> {
     every id, found in result {
       found.policy.id == id
         and found.policy.claim_ids.is_empty()
-        and any csv.Reader.decode<PolicyRow>(_) returned row {
+        and any PolicyRow.read(_) returned row {
           is_policy_row(found.employer_id, found.policy, row)
         }
     }
   }
 
   var listed = Map<Text, ListedPolicy>(), sum: i128 = 0
-  rows.for_each<PolicyRow>(:policies, text, (row, line) => {
+  var reader = rows.Reader(:policies, text)
+  while reader.next() {
+    row = PolicyRow.read(reader)
     if listed.get(row.policy) is some(earlier) {
-      fail Problem(:policies, line, "policy {row.policy} is already on line {earlier.line}")
+      fail reader.problem("policy {row.policy} is already on line {earlier.line}")
     }
 
     expected = Losses.of_parts(
       row.expected_primary_cents.cents, row.expected_excess_cents.cents,
     ) catch _ {
-      fail Problem(:policies, line, "the expected losses are too large to add up")
+      fail reader.problem("the expected losses are too large to add up")
     }
 
     policy = Policy { id: row.policy, valuation_date: row.valuation_date, expected, claim_ids: [] }
-    listed[row.policy] = ListedPolicy { line, employer_id: row.employer, policy }
+    listed[row.policy] = ListedPolicy { line: reader.line(), employer_id: row.employer, policy }
     sum += expected.total
-  })
+  }
 
   refuse_wrong_total(:policies, sum, control_total)
   listed
@@ -232,9 +229,7 @@ fn add_claims(text: Str, edit policies: Map<Text, ListedPolicy>) -> Map<Text, In
   claim if succeeds {
     every policy_id, listed in policies {
       every id in listed.policy.claim_ids {
-        any csv.Reader.decode<ClaimRow>(_) returned row {
-          row.claim_id == id and row.policy == policy_id
-        }
+        any ClaimRow.read(_) returned row { row.claim_id == id and row.policy == policy_id }
       }
     }
   }
@@ -245,18 +240,20 @@ fn add_claims(text: Str, edit policies: Map<Text, ListedPolicy>) -> Map<Text, In
   }
 
   var claim_lines = Map<Text, Int>()
-  rows.for_each<ClaimRow>(:claims, text, (row, line) => {
+  var reader = rows.Reader(:claims, text)
+  while reader.next() {
     invariant every id: Text { listed_count(policies, id) == Int(claim_lines.has(id)) }
 
+    row = ClaimRow.read(reader)
     if claim_lines.get(row.claim_id) is some(earlier) {
-      fail Problem(:claims, line, "claim {row.claim_id} is already on line {earlier}")
+      fail reader.problem("claim {row.claim_id} is already on line {earlier}")
     }
 
     edit listed = policies.get(row.policy)
-      else fail Problem(:claims, line, "policy {row.policy} isn't in the policies file")
+      else fail reader.problem("policy {row.policy} isn't in the policies file")
     listed.policy.claim_ids.push(row.claim_id)
-    claim_lines[row.claim_id] = line
-  })
+    claim_lines[row.claim_id] = reader.line()
+  }
 
   claim_lines
 }
@@ -295,13 +292,15 @@ fn refuse_look_alikes(source: Source, noun: Str, mentions: [Mention], key: fn(St
 fn load_store(text: Str, claim_lines: Map<Text, Int>, control_total: Cents?) -> Store {
   claim if succeeds and control_total is some(total) { values_sum() == total }
   claim if succeeds {
-    every csv.Reader.decode<ValuationRow>(_) returned row { claim_lines.has(row.claim_id) }
+    every ValuationRow.read(_) returned row { claim_lines.has(row.claim_id) }
   }
 
   var valuations = List<Valuation>(), lines = List<Int>(), sum: i128 = 0
-  rows.for_each<ValuationRow>(:valuations, text, (row, line) => {
+  var reader = rows.Reader(:valuations, text)
+  while reader.next() {
+    row = ValuationRow.read(reader)
     if not claim_lines.has(row.claim_id) {
-      fail Problem(:valuations, line, "claim {row.claim_id} isn't in the claims file")
+      fail reader.problem("claim {row.claim_id} isn't in the claims file")
     }
 
     valuations.push(Valuation {
@@ -310,9 +309,9 @@ fn load_store(text: Str, claim_lines: Map<Text, Int>, control_total: Cents?) -> 
       value: row.value_cents.cents,
     })
 
-    lines.push(line)
+    lines.push(reader.line())
     sum += row.value_cents.cents
-  })
+  }
 
   refuse_wrong_total(:valuations, sum, control_total)
   Histories.load(valuations) catch conflict {

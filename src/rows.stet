@@ -1,11 +1,17 @@
 // Reads the rows of the analyst's three CSV files.
 import csv
+import scalars
 import time { Date }
 import unicode
 import ./money { WrittenCents }
 import ./spelling { is_visible }
 
-pub type Source = policies | claims | valuations
+// A file, with the columns that it needs.
+pub table Source | columns: [Str] {
+  policies       | ["policy", "employer", "valuation_date", "expected_primary_cents", "expected_excess_cents"]
+  claims         | ["claim", "policy"]
+  valuations     | ["claim", "date", "value_cents"]
+}
 
 // Something in a file that stops the run. It has no line if it's about the whole file.
 pub data Problem { source: Source, line: Int?, message: Text }
@@ -16,9 +22,7 @@ pub fn Problem.new(source: Source, line: Int, take message: Text) -> Problem {
 
 // Plain spaces around a cell are dropped before this is tested. An id has to have something to see,
 // and no other kind of space, such as a no-break space, at its ends.
-pub type Id = Text
-  where it.chars.any(is_visible) and unicode.trim(it) == it,
-    "can't be blank, or begin or end with a space"
+pub type Id = Text where it.chars.any(is_visible) and unicode.trim(it) == it
 
 pub data PolicyRow {
   policy: Id,
@@ -31,35 +35,85 @@ pub data PolicyRow {
 pub data ClaimRow { claim_id: Id, policy: Id }
 pub data ValuationRow { claim_id: Id, date: Date, value_cents: WrittenCents }
 
-pub PolicyRow is csv.Csv
-pub ClaimRow is csv.Csv { claim_id as "claim" }
-pub ValuationRow is csv.Csv { claim_id as "claim" }
-
-// Passes each row to `handle`, with the number of the line that it starts on.
-pub fn for_each<Row: csv.Csv + Owned>(
-  source: Source,
-  text: Str,
-  handle: fn(Row, Int) fails Problem,
-) {
-  {
-    var reader = csv.named_reader(text, ',')
-    reader.rename_columns(name => name.trim().lower_ascii())
-    for name in csv.column_names<Row>() {
-      if not reader.names.has(name) {
-        fail Problem(source, reader.line, "there's no column named {name}")
-      }
-    }
-
-    while reader.next() {
-      // A spreadsheet saves a blank row as commas.
-      if reader.row.all(cell => cell.is_blank()) { continue }
-      handle(reader.decode<Row>(csv.RecordOptions { trim_cells: true }), reader.line)
-    }
-  } catch e {
-    fail match e {
-      csv.ParseError(bad) => Problem(source, bad.line, "{bad.kind.message()}")
-      csv.RecordError(bad) => Problem(source, bad.line, "{bad.column}: {bad.message}")
-      Problem(problem) => problem
-    }
+pub fn PolicyRow.read(reader: Reader) -> PolicyRow {
+  PolicyRow {
+    policy: reader.id("policy"),
+    employer: reader.id("employer"),
+    valuation_date: reader.date("valuation_date"),
+    expected_primary_cents: reader.cents("expected_primary_cents"),
+    expected_excess_cents: reader.cents("expected_excess_cents"),
   }
+}
+
+pub fn ClaimRow.read(reader: Reader) -> ClaimRow {
+  ClaimRow { claim_id: reader.id("claim"), policy: reader.id("policy") }
+}
+
+pub fn ValuationRow.read(reader: Reader) -> ValuationRow {
+  ValuationRow {
+    claim_id: reader.id("claim"),
+    date: reader.date("date"),
+    value_cents: reader.cents("value_cents"),
+  }
+}
+
+// Goes through a file's rows that have data. It matches the header itself, because csv's named
+// reader refuses a blank row of another width, and any name that's on two columns.
+pub type Reader { source: Source, file: csv.Reader, width: Size, positions: List<Size> }
+
+pub fn Reader.new(source: Source, text: Str) -> Reader {
+  var file = csv.reader(text, ',')
+  if not next_with_data(source, edit file) {
+    fail Problem(source, 1, "there's no column named {source.columns[0]}")
+  }
+
+  header = file.row.map(name => name.trim().lower_ascii())
+  if source.columns.any(column => header.count(name => name == column) > 1) {
+    fail Problem(source, file.line, "{csv.ErrorKind.duplicate_column.message()}")
+  }
+
+  positions: List<Size> = source.columns.map(
+    column => header.find_where(name => name == column)
+      else fail Problem(source, file.line, "there's no column named {column}")
+  )
+  Reader { source, width: header.size, positions, file }
+}
+
+// Moves to the next row, or returns false if there's none.
+pub fn Reader.next(edit self) -> Bool {
+  if not next_with_data(@source, edit @file) { return false }
+  if @file.row.size != @width { fail @problem("{csv.ErrorKind.wrong_cell_count.message()}") }
+  true
+}
+
+// The number of the line that the row starts on.
+pub fn Reader.line(self) -> Int { @file.line }
+
+pub fn Reader.problem(self, take message: Text) -> Problem { Problem(@source, @line(), message) }
+
+fn next_with_data(source: Source, edit file: csv.Reader) -> Bool {
+  loop {
+    has_row = file.next() catch bad { fail Problem(source, bad.line, "{bad.kind.message()}") }
+    if not has_row { return false }
+    if not file.row.all(cell => cell.is_blank()) { return true }
+  }
+}
+
+const padding = ascii_set(" \t")
+
+fn Reader.cell(self, column: Str) -> Str {
+  at = @source.columns.find(column) else panic("the file's source lists every column that's read")
+  @file.row[@positions[at]].trim_chars(padding)
+}
+
+fn Reader.id(self, column: Str) -> Id {
+  Id.of(@cell(column)) else fail @problem("{column}: can't be blank, or begin or end with a space")
+}
+
+fn Reader.date(self, column: Str) -> Date {
+  scalars.date(@cell(column)) else fail @problem("{column}: must be a date, such as 2026-01-02")
+}
+
+fn Reader.cents(self, column: Str) -> WrittenCents {
+  WrittenCents.read(@cell(column)) else fail @problem("{column}: {WrittenCents.misfit}")
 }

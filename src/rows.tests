@@ -4,7 +4,8 @@ import ./helpers { date, valuations_header }
 // Returns the rows with their line numbers.
 fn read_valuations(text: Str) -> List<(Int, ValuationRow)> {
   var found = List<(Int, ValuationRow)>()
-  for_each<ValuationRow>(:valuations, text, (row, line) => found.push((line, row)))
+  var reader = Reader(:valuations, text)
+  while reader.next() { found.push((reader.line(), ValuationRow.read(reader))) }
   found
 }
 
@@ -36,13 +37,16 @@ test "a file without its columns is refused, even if it has no rows" {
   expect problem_in("claim,date,value\n") == "1: there's no column named value_cents"
 }
 
-test "a row of commas above the header is refused" {
-  expect problem_in(",,\n{valuations_header}") == "1: there's no column named claim"
+test "the header is the first row that isn't blank, and there has to be one" {
+  expect read_valuations(",,\n{valuations_header}").is_empty()
+  expect problem_in(",,\n \n") == "1: there's no column named claim"
+  expect problem_in(",,\nValuations\n{valuations_header}") == "2: there's no column named claim"
 }
 
-test "a name that's on two columns is refused, so neither is picked silently" {
-  expect problem_in("claim,date,value_cents,{each("value_cents", " Value_Cents", "note,note")}\n")
-    == "1: two columns have the same name"
+test "a needed name that's on two columns is refused, so neither is picked silently" {
+  expect problem_in(
+    "claim,date,value_cents,{each("value_cents", " Value_Cents", "note,note,DATE")}\n"
+  ) == "1: two columns have the same name"
 }
 
 test "a row is skipped only if every cell is blank" {
@@ -50,10 +54,12 @@ test "a row is skipped only if every cell is blank" {
   (row, column) = each(("c,,", "date"), (",2026-01-31,", "claim"), (",,1", "claim"))
   expect problem_in("{valuations_header}{row}\n").starts_with("2: {column}: ")
   expect problem_in("{valuations_header}c,2026-01-31,\n").starts_with("2: value_cents: ")
+  expect problem_in("claim,date,value_cents,note\n,,,x\n").starts_with("2: claim: ")
 }
 
-test "a row of the wrong length is refused, even if it's blank" {
-  expect problem_in("{valuations_header}{each("c,2026-01-31", " ", ",")}\n")
+test "a row of the wrong length is refused, unless it's blank" {
+  expect read_valuations("{valuations_header}{each(" ", ",", ",,,")}\n").is_empty()
+  expect problem_in("{valuations_header}{each("c,2026-01-31", "c", ",,,x")}\n")
     == "2: a row has a different number of cells than the header"
 }
 
