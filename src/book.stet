@@ -103,6 +103,7 @@ pub fn Book.read(
   policy_ids = listed.map((id, each) => Mention { id, line: each.line })
   refuse_look_alikes(:policies, "policy", policy_ids, appearance)
   refuse_split_employers(listed)
+  spec unclaimed = listed
 
   claim_lines = add_claims(claims, edit listed)
   refuse_look_alikes(
@@ -112,7 +113,19 @@ pub fn Book.read(
     appearance,
   )
   store = load_store(valuations, claim_lines, totals.values)
-  Book { employers: group_by_employer(listed), store }
+  employers = group_by_employer(listed)
+  prove every employer in employers {
+    any _, own in unclaimed { own.employer_id == employer.id }
+  } by {
+    prove listed.get(employer.policies[0].id)?.employer_id == employer.id
+    prove unclaimed.get(employer.policies[0].id)?.employer_id == employer.id
+  }
+
+  prove every one in employers, other in employers {
+    one.id == other.id or are_apart(one.id, other.id)
+  }
+
+  Book { employers, store }
 }
 
 pub spec fn rows_add_up_to(totals: ControlTotals) -> Bool {
@@ -195,6 +208,8 @@ fn read_policies(text: Str, control_total: Cents?) -> Map<Text, ListedPolicy> {
   var listed = Map<Text, ListedPolicy>(), sum: i128 = 0
   var reader = rows.Reader(:policies, text)
   while reader.next() {
+    invariant sum == expected_sum()
+
     row = PolicyRow.read(reader)
     if listed.get(row.policy) is some(earlier) {
       fail reader.problem("policy {row.policy} is already on line {earlier.line}")
@@ -259,12 +274,26 @@ fn add_claims(text: Str, edit policies: Map<Text, ListedPolicy>) -> Map<Text, In
 }
 
 fn refuse_split_employers(policies: Map<Text, ListedPolicy>) {
+  claim if succeeds {
+    every _, one in policies {
+      every _, other in policies {
+        one.employer_id == other.employer_id or are_apart(one.employer_id, other.employer_id)
+      }
+    }
+  }
+
   mentions = policies.map((_, listed) => Mention { id: listed.employer_id, line: listed.line })
   refuse_look_alikes(:policies, "employer", mentions, employer_key)
 
   // The key misses one pair of capitals. Greek's iota subscript folds to a full iota, but only the
   // subscript is moved past an accent that follows it.
   refuse_look_alikes(:policies, "employer", mentions, unicode.fold_simple)
+}
+
+spec fn are_apart(one: Text, other: Text) -> Bool {
+  appearance(one) != appearance(other)
+    and employer_key(one) != employer_key(other)
+    and unicode.fold_simple(one) != unicode.fold_simple(other)
 }
 
 // Ids with the same key may be meant as one or as two, and either guess could give a wrong mod.
@@ -298,6 +327,8 @@ fn load_store(text: Str, claim_lines: Map<Text, Int>, control_total: Cents?) -> 
   var valuations = List<Valuation>(), lines = List<Int>(), sum: i128 = 0
   var reader = rows.Reader(:valuations, text)
   while reader.next() {
+    invariant sum == values_sum()
+
     row = ValuationRow.read(reader)
     if not claim_lines.has(row.claim_id) {
       fail reader.problem("claim {row.claim_id} isn't in the claims file")

@@ -16,7 +16,9 @@ pub fn is_visible(char: Char) -> Bool {
 }
 
 // Two employers' ids may be one name, typed in two ways, if this is equal for both.
-pub fn employer_key(id: Str) -> Text {
-  // Accents come apart first, since some letters have a one-character form in only one case.
-  unicode.fold_simple(unicode.nfd(appearance(id))).words().list().join(" ")
+pub fn employer_key(id: Str) -> Text { without_slips(appearance(id)) }
+
+// Accents come apart first, since some letters have a one-character form in only one case.
+fn without_slips(seen: Str) -> Text {
+  unicode.fold_simple(unicode.nfd(seen)).words().list().join(" ")
 }
