@@ -43,14 +43,20 @@ Two employer ids that differ only in capitals, in how many spaces stand together
 seen are refused, with both lines. **Other misspellings aren't caught:** `AcmeTools` and `Acme Tools`
 are two employers, each with a mod from its own policies.
 
-It exits with 1 if the data is refused, and then names the file, the line or the employer and prints no
-worksheets. It exits with 2 for a wrong option or a file that can't be read, and with 3 if output was
-lost, or 141 if its reader closed the pipe. Everything is held in memory: 3 million claims with 15
+It exits with 1 if the data is refused, and then names the line, the file or the employer and prints
+no worksheets. It exits with 2 for a wrong option or a file that can't be read, and with 3 if output
+was lost, or 141 if its reader closed the pipe. Everything is held in memory: 3 million claims with 15
 million valuations took about 40 seconds, and the largest process used 3.5 GB.
 
 ## What's proved
-The proofs start at the rows and options as they were parsed, and hold for every run that prints its
-worksheets. They stop at the Rust store, and at the layout of a worksheet.
+The proofs hold for every run that prints its worksheets. Apart from counting a file's rows, they start
+at the rows and options as they were parsed. They stop at the Rust store, and at the layout of a
+worksheet.
+
+**Reading the files** (src/rows.stet, src/book.stet)
+- As many rows are read from a file as it has rows with data below its header.
+- If a control total is given, the amounts that were read from that file add up to exactly that total
+  before any worksheet is printed.
 
 **Joining the files** (src/book.stet)
 - Each policy appears once, under the employer that its row names, with that row's date and expected
@@ -58,7 +64,8 @@ worksheets. They stop at the Rust store, and at the layout of a worksheet.
   employer is merged with another or split in two.
 - A run never goes ahead if a policy or a claim has two rows, a claim's policy isn't listed, or a
   valuation's claim isn't. Nor does it if two employers, policies or claims have different ids that
-  look the same. Which ids look the same (src/spelling.stet) is only tested.
+  look the same, or two employers' ids differ only in capitals. Which ids look the same, and the rule
+  for runs of spaces and for mixes of these (src/spelling.stet), are only tested.
 - The store is loaded once, with every valuation just as it was read.
 
 **Rating an employer** (src/rating.stet, src/losses.stet, src/formula.stet)
@@ -90,8 +97,9 @@ with no worksheets.
 ## What's only tested
 - That the store finds the claim's own *last* valuation by the date, gives the same answer every
   time, and refuses two values for one day.
-- Parsing the options and the files, including that no row is skipped unless it's blank.
-- That valid files are accepted, and each refusal's message and exit code.
+- Parsing the options and the files' cells, and that blank rows and unused columns change nothing.
+- That valid files are accepted, that totals which match change nothing, and each refusal's message
+  and exit code.
 - That a worksheet shows its rating's claims and figures correctly.
 - That worksheets, policies and claims are sorted, and that the order of rows makes no difference.
 

@@ -24,6 +24,13 @@ pub fn Book.read(
   valuations: Str,
   totals: ControlTotals = ControlTotals {},
 ) -> Book {
+  // As many rows are read from each file as it has rows with data.
+  claim if succeeds {
+    PolicyRow.read.calls.size == rows.row_count(policies)
+      and ClaimRow.read.calls.size == rows.row_count(claims)
+      and ValuationRow.read.calls.size == rows.row_count(valuations)
+  }
+
   claim if succeeds { rows_add_up_to(totals) }
 
   // The store is loaded once, with every valuation just as it was read.
@@ -190,6 +197,7 @@ fn refuse_wrong_total(source: Source, sum: i128, control_total: Cents?) {
 }
 
 fn read_policies(text: Str, control_total: Cents?) -> Map<Text, ListedPolicy> {
+  claim if succeeds { PolicyRow.read.calls.size == rows.row_count(text) }
   claim if succeeds and control_total is some(total) { expected_sum() == total }
   claim if succeeds {
     every id: Text { policy_row_count(id) == Int(result.has(id)) }
@@ -208,6 +216,7 @@ fn read_policies(text: Str, control_total: Cents?) -> Map<Text, ListedPolicy> {
   var listed = Map<Text, ListedPolicy>(), sum: i128 = 0
   var reader = rows.Reader(:policies, text)
   while reader.next() {
+    invariant PolicyRow.read.calls.size + reader.rows_left() == rows.row_count(text)
     invariant sum == expected_sum()
 
     row = PolicyRow.read(reader)
@@ -233,6 +242,7 @@ fn read_policies(text: Str, control_total: Cents?) -> Map<Text, ListedPolicy> {
 // Adds each claim to its policy, and returns the line that each is on.
 fn add_claims(text: Str, edit policies: Map<Text, ListedPolicy>) -> Map<Text, Int> {
   proved require every _, listed in policies { listed.policy.claim_ids.is_empty() }
+  claim if succeeds { ClaimRow.read.calls.size == rows.row_count(text) }
   claim if succeeds {
     every id: Text { claim_row_count(id) == Int(result.has(id)) }
   }
@@ -257,6 +267,7 @@ fn add_claims(text: Str, edit policies: Map<Text, ListedPolicy>) -> Map<Text, In
   var claim_lines = Map<Text, Int>()
   var reader = rows.Reader(:claims, text)
   while reader.next() {
+    invariant ClaimRow.read.calls.size + reader.rows_left() == rows.row_count(text)
     invariant every id: Text { listed_count(policies, id) == Int(claim_lines.has(id)) }
 
     row = ClaimRow.read(reader)
@@ -319,6 +330,7 @@ fn refuse_look_alikes(source: Source, noun: Str, mentions: [Mention], key: fn(St
 }
 
 fn load_store(text: Str, claim_lines: Map<Text, Int>, control_total: Cents?) -> Store {
+  claim if succeeds { ValuationRow.read.calls.size == rows.row_count(text) }
   claim if succeeds and control_total is some(total) { values_sum() == total }
   claim if succeeds {
     every ValuationRow.read(_) returned row { claim_lines.has(row.claim_id) }
@@ -327,6 +339,7 @@ fn load_store(text: Str, claim_lines: Map<Text, Int>, control_total: Cents?) -> 
   var valuations = List<Valuation>(), lines = List<Int>(), sum: i128 = 0
   var reader = rows.Reader(:valuations, text)
   while reader.next() {
+    invariant ValuationRow.read.calls.size + reader.rows_left() == rows.row_count(text)
     invariant sum == values_sum()
 
     row = ValuationRow.read(reader)

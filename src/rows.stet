@@ -60,8 +60,24 @@ pub fn ValuationRow.read(reader: Reader) -> ValuationRow {
 // Goes through a file's rows that have data. It matches the header itself, because csv's named
 // reader refuses a blank row of another width, and any name that's on two columns.
 pub type Reader { source: Source, file: csv.Reader, width: Size, positions: List<Size> }
+  claim not @file.is_exact() and @file.separator_byte() == ','
+
+// How many of the rows in a file have data, apart from its header.
+pub spec fn row_count(text: Str) -> Int { rows_with_data(csv.without_bom(text, true)) - 1 }
+
+pub spec fn Reader.rows_left(self) -> Int { rows_with_data(@file.remaining()) }
+
+spec fn rows_with_data(text: [u8]) -> Int { csv.table_of(text, ',').count(row => has_data(row)) }
+
+spec fn has_data(row: [List<u8>]) -> Bool {
+  any cell in row {
+    any code in utf8_chars(cell) { not is_blank_char(code) }
+  }
+}
 
 pub fn Reader.new(source: Source, text: Str) -> Reader {
+  claim if succeeds { result.rows_left() == row_count(text) }
+
   var file = csv.reader(text, ',')
   if not next_with_data(source, edit file) {
     fail Problem(source, 1, "there's no column named {source.columns[0]}")
@@ -81,6 +97,9 @@ pub fn Reader.new(source: Source, text: Str) -> Reader {
 
 // Moves to the next row, or returns false if there's none.
 pub fn Reader.next(edit self) -> Bool {
+  claim if succeeds { @rows_left() == (old self).rows_left() - Int(result) }
+  claim if succeeds and not result { @rows_left() == 0 }
+
   if not next_with_data(@source, edit @file) { return false }
   if @file.row.size != @width { fail @problem("{csv.ErrorKind.wrong_cell_count.message()}") }
   true
@@ -92,7 +111,18 @@ pub fn Reader.line(self) -> Int { @file.line }
 pub fn Reader.problem(self, take message: Text) -> Problem { Problem(@source, @line(), message) }
 
 fn next_with_data(source: Source, edit file: csv.Reader) -> Bool {
+  proved require not file.is_exact() and file.separator_byte() == ','
+  claim not file.is_exact() and file.separator_byte() == ','
+  claim if succeeds {
+    rows_with_data(file.remaining()) == rows_with_data((old file).remaining()) - Int(result)
+  }
+
+  claim if succeeds and not result { rows_with_data(file.remaining()) == 0 }
+
   loop {
+    invariant not file.is_exact() and file.separator_byte() == ','
+    invariant rows_with_data(file.remaining()) == rows_with_data((old file).remaining())
+
     has_row = file.next() catch bad { fail Problem(source, bad.line, "{bad.kind.message()}") }
     if not has_row { return false }
     if not file.row.all(cell => cell.is_blank()) { return true }
