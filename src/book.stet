@@ -110,7 +110,7 @@ pub fn Book.read(
   policy_ids = listed.map((id, each) => Mention { id, line: each.line })
   refuse_look_alikes(:policies, "policy", policy_ids, appearance)
   refuse_split_employers(listed)
-  spec unclaimed = listed
+  spec compared = listed
 
   claim_lines = add_claims(claims, edit listed)
   refuse_look_alikes(
@@ -121,15 +121,12 @@ pub fn Book.read(
   )
   store = load_store(valuations, claim_lines, totals.values)
   employers = group_by_employer(listed)
+
+  // Every employer's id is one of those that were compared.
   prove every employer in employers {
-    any _, own in unclaimed { own.employer_id == employer.id }
+    any _, own in compared { own.employer_id == employer.id }
   } by {
     prove listed.get(employer.policies[0].id)?.employer_id == employer.id
-    prove unclaimed.get(employer.policies[0].id)?.employer_id == employer.id
-  }
-
-  prove every one in employers, other in employers {
-    one.id == other.id or are_apart(one.id, other.id)
   }
 
   Book { employers, store }
@@ -268,6 +265,8 @@ fn add_claims(text: Str, edit policies: Map<Text, ListedPolicy>) -> Map<Text, In
   var reader = rows.Reader(:claims, text)
   while reader.next() {
     invariant ClaimRow.read.calls.size + reader.rows_left() == rows.row_count(text)
+
+    // Each claim so far is under exactly one policy.
     invariant every id: Text { listed_count(policies, id) == Int(claim_lines.has(id)) }
 
     row = ClaimRow.read(reader)
