@@ -189,3 +189,8 @@ test "employers that simple case folding keeps apart are two" {
   )
   expect book_with(:employer, [one, other]).employers.size == 2
 }
+
+test "an iota subscript before an accent is caught in a mix of differences too" {
+  other = each("\u{391}\u{399}\u{301}  b", "\u{3b1}\u{3af}\u{200b} B", "\u{1fbc}\u{301}  b")
+  expect book_with(:employer, ["\u{3b1}\u{345}\u{301} b", other]) fails Problem { line: 3, .. }
+}
