@@ -295,9 +295,19 @@ fn refuse_split_employers(policies: Map<Text, ListedPolicy>) {
   mentions = policies.map((_, listed) => Mention { id: listed.employer_id, line: listed.line })
   refuse_look_alikes(:policies, "employer", mentions, employer_key)
 
+  // Ids that look the same have the same key.
+  prove every one in mentions, other in mentions {
+    one.id == other.id or appearance(one.id) != appearance(other.id)
+  }
+
   // The key misses one pair of capitals. Greek's iota subscript folds to a full iota, but only the
-  // subscript is moved past an accent that follows it.
-  refuse_look_alikes(:policies, "employer", mentions, unicode.fold_simple)
+  // subscript is moved past an accent that follows it. So ids are also compared if folded first.
+  refuse_look_alikes(:policies, "employer", mentions, id => employer_key(unicode.fold_simple(id)))
+
+  // Ids that fold to the same text have the same second key.
+  prove every one in mentions, other in mentions {
+    one.id == other.id or unicode.fold_simple(one.id) != unicode.fold_simple(other.id)
+  }
 }
 
 spec fn are_apart(one: Text, other: Text) -> Bool {
