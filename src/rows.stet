@@ -1,6 +1,5 @@
 // Reads the rows of the analyst's three CSV files.
 import csv
-import scalars
 import time { Date }
 import unicode
 import ./money { WrittenCents }
@@ -141,7 +140,25 @@ fn Reader.id(self, column: Str) -> Id {
 }
 
 fn Reader.date(self, column: Str) -> Date {
-  scalars.date(@cell(column)) else fail @problem("{column}: must be a date, such as 2026-01-02")
+  cell = @cell(column)
+  Date.read(cell)
+    else exported_date(cell)
+    else fail @problem("{column}: must be a date, such as 2026-01-02")
+}
+
+data DateCell { date: Date }
+DateCell is csv.Csv
+
+// csv also reads a date that has midnight or a zone after it, but only as a row's cell.
+fn exported_date(cell: Str) -> Date? {
+  text = "\"{cell.replace("\"", "\"\"")}\""
+  var row = csv.reader(text, ',')
+  {
+    _ = row.next()
+    row.decode<DateCell>().date
+  } catch _ {
+    return none
+  }
 }
 
 fn Reader.cents(self, column: Str) -> WrittenCents {
