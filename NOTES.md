@@ -4,25 +4,40 @@
 None.
 
 ## Rules that must always hold
-1. A claim counts at its last valuation on or before its policy's valuation date, never a later one.
+1. A claim's value is its last valuation on or before its policy's valuation date, never a later one.
+   Its loss is that value, or its band's limit if that's smaller.
 2. No claim goes missing or counts twice. One with no valuation by that date is left out and listed.
 3. A loss's primary part is the smaller of the loss and the split point, and primary plus excess is
    the loss, to the cent.
 4. The same query against the same history gives the same values, whatever the order of the rows.
 5. An employer's mod comes from exactly the losses on its worksheet.
-6. Larger losses never earn a lower mod, whether a claim is raised or one is added. An employer with
-   no losses never gets a mod above 1.00.
+6. Under any plan, larger losses never earn a lower mod, whether a claim is raised or one is added.
+   An employer with no losses never gets a mod above 1.00.
 7. No employer, policy or claim is there twice under ids that differ only in what can't be seen.
 8. A run that's given a control total prints worksheets only if that file's rows add up to exactly
    that total.
 9. No two worksheets are for employers whose ids differ only in capitals, in how many spaces stand
    together, or in what can't be seen.
 10. Blank rows and unused columns never change the output, and no row with data is ever skipped.
+11. A plan is used only if its bands cover every amount from 0 up exactly once.
+12. Each employer is rated under the one band that its expected losses fall in. No claim counts for
+    more than that band's limit, and no mod is above its maximum.
+13. A plan of one band, with no limit or maximum, gives the same worksheets as its weight and ballast
+    do as options, apart from the band's line.
 
 ## Other rules
-- The mod follows the formula in README.md. There's no cap on a loss or on the mod, and no discount
-  for medical-only claims.
-- A run has one split point, one weight and one ballast, for all of its employers.
+- The mod follows the formula in README.md. Only a plan's band caps a loss or the mod, and there's no
+  discount for medical-only claims.
+- A run has one split point. Without a plan, it also has one weight and one ballast.
+- A plan is checked whole, even if there are no employers, and before the other files' rows. A file
+  that can't be read is reported before either.
+- A band that's listed twice is an overlap, even if its rows are the same.
+- A plan's cell is empty if it has only spaces or tabs. One with another kind of space is refused, and
+  so is a word such as `none`.
+- A weight or a maximum goes by its value, so `1.500` and `15e-1` are both 1.5. One that would need
+  rounding is refused.
+- A claim that's valued above its band's limit is listed with its value, and one at the limit isn't.
+  The mod before the maximum is shown only if the maximum lowers it.
 - A policy has one valuation date in a run, and every policy in the file counts toward its
   employer's mod.
 - The store lasts one run, and saves nothing. The analyst's files are the record.
@@ -31,9 +46,9 @@ None.
 - A valuation that's repeated exactly counts once. Two values for one claim and day are refused,
   even if the day is after the policy's valuation date.
 - A claim valued at zero counts, and isn't listed as left out. A negative amount is refused, and so is
-  an amount or an employer's total of 2^63 cents or more.
+  an amount or an employer's total of 2^63 cents or more. That total is of the losses as limited.
 - A file's sum of 2^63 cents or more matches no control total, and is fine without one.
-- An employer with no expected losses can't be rated with a ballast of zero, and the run is refused.
+- An employer with no expected losses can't be rated if its ballast is zero, and the run is refused.
 - A date may be followed by `T00:00:00` or ` 00:00:00`, or by a zone such as `Z` or `-05:00`, and
   means the day as written. Any other time of day is refused.
 - Today's date plays no part, so a valuation date in the future takes the latest value in the file.
