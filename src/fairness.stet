@@ -1,7 +1,8 @@
 // Proves that an employer never gains from a worse claim. Each rule compares any two ratings that
 // add up, as `rating.rate` claims that all of its own do.
-import ./formula { Plan }
+import ./formula
 import ./losses { Losses }
+import ./plans { Plan }
 import ./rating { FrozenClaim, FrozenPolicy, Rating, adds_up, policy_adds_up }
 
 // Any number of claims may be raised at once, and a claim that was left out may gain a value.
@@ -118,6 +119,7 @@ proof fn larger_policies_never_lower_the_mod(earlier: Rating, later: Rating, pla
   prove earlier.expected == later.expected
 
   formula.the_formula_keeps_order(
-    earlier.actual, earlier.modification, later.actual, later.modification, earlier.expected, plan,
+    earlier.actual, earlier.modification, later.actual, later.modification, earlier.expected,
+    earlier.band.terms,
   )
 }

@@ -5,9 +5,8 @@ import ./money { Cents }
 pub type Fraction = Decimal(4)
 pub type Weight = Fraction where 0 <= it <= 1
 
-// The figures that the bureau's rating plan sets.
-pub data Plan {
-  split_point: Cents,
+// The figures that the bureau's rating plan sets for an employer.
+pub data Terms {
   weight: Weight,  // How far the employer's own excess losses count, in place of the expected ones.
   ballast: Cents,  // Added to both sides of the ratio, which draws a small employer's toward 1.
 }
@@ -35,22 +34,22 @@ pub spec fn follows_formula(
   mod: Modification,
   actual: Losses,
   expected: Losses,
-  plan: Plan,
+  terms: Terms,
 ) -> Bool {
-  weight = plan.weight.units
+  weight = terms.weight.units
   is_rounded(
     mod.weighted_excess,
     weight * actual.excess + (10_000 - weight) * expected.excess,
     10_000,
   )
-    and mod.numerator == actual.primary + mod.weighted_excess + plan.ballast
-    and mod.denominator == expected.total + plan.ballast
+    and mod.numerator == actual.primary + mod.weighted_excess + terms.ballast
+    and mod.denominator == expected.total + terms.ballast
     and is_rounded(mod.hundredths, 100 * mod.numerator, mod.denominator)
 }
 
-pub fn modification(actual: Losses, expected: Losses, plan: Plan) -> Modification {
-  claim fails == (expected.total == 0 and plan.ballast == 0)
-  claim if succeeds { follows_formula(result, actual, expected, plan) }
+pub fn modification(actual: Losses, expected: Losses, terms: Terms) -> Modification {
+  claim fails == (expected.total == 0 and terms.ballast == 0)
+  claim if succeeds { follows_formula(result, actual, expected, terms) }
 
   // Losses that are no worse than expected never bring a surcharge, and ones that are no better
   // never bring a discount.
@@ -62,11 +61,11 @@ pub fn modification(actual: Losses, expected: Losses, plan: Plan) -> Modificatio
     result.hundredths >= 100
   }
 
-  denominator = i128(expected.total) + plan.ballast
+  denominator = i128(expected.total) + terms.ballast
   if denominator == 0 { fail NothingExpected {} }
 
-  weighted_excess = weigh(actual.excess, expected.excess, plan.weight)
-  numerator = i128(actual.primary) + weighted_excess + plan.ballast
+  weighted_excess = weigh(actual.excess, expected.excess, terms.weight)
+  numerator = i128(actual.primary) + weighted_excess + terms.ballast
   Modification {
     weighted_excess,
     numerator,
@@ -92,12 +91,12 @@ pub proof fn larger_losses_never_lower_the_mod(
   smaller: Losses,
   larger: Losses,
   expected: Losses,
-  plan: Plan,
+  terms: Terms,
 ) {
   require smaller.primary <= larger.primary, smaller.excess <= larger.excess
-  require expected.total > 0 or plan.ballast > 0
-  claim modification(smaller, expected, plan).hundredths
-    <= modification(larger, expected, plan).hundredths
+  require expected.total > 0 or terms.ballast > 0
+  claim modification(smaller, expected, terms).hundredths
+    <= modification(larger, expected, terms).hundredths
 }
 
 // The same rule for any two mods that follow the formula, which is what a rating claims of its own.
@@ -107,10 +106,10 @@ pub proof fn the_formula_keeps_order(
   larger: Losses,
   larger_mod: Modification,
   expected: Losses,
-  plan: Plan,
+  terms: Terms,
 ) {
-  require follows_formula(smaller_mod, smaller, expected, plan)
-  require follows_formula(larger_mod, larger, expected, plan)
+  require follows_formula(smaller_mod, smaller, expected, terms)
+  require follows_formula(larger_mod, larger, expected, terms)
   require smaller.primary <= larger.primary, smaller.excess <= larger.excess
   claim smaller_mod.hundredths <= larger_mod.hundredths
 }

@@ -1,18 +1,18 @@
-const plan = Plan { split_point: 1_850_000, weight: 0.2, ballast: 3_000_000 }
-const full_weight = Plan { split_point: 0, weight: 1, ballast: 0 }
+const terms = Terms { weight: 0.2, ballast: 3_000_000 }
+const full_weight = Terms { weight: 1, ballast: 0 }
 
 test "a mod worked by hand" {
   actual = Losses.of_parts(2_300_000, 4_150_000)
   expected = Losses.of_parts(1_500_000, 3_500_000)
-  expect modification(actual, expected, plan) == Modification {
+  expect modification(actual, expected, terms) == Modification {
     weighted_excess: 3_630_000,
     numerator: 8_930_000,
     denominator: 8_000_000,
     hundredths: 112,
   }
 
-  expect modification(Losses.zero(), expected, plan).hundredths == 73  // It's exactly 0.725.
-  expect modification(expected, expected, plan).hundredths == 100
+  expect modification(Losses.zero(), expected, terms).hundredths == 73  // It's exactly 0.725.
+  expect modification(expected, expected, terms).hundredths == 100
 }
 
 test "a half rounds up, and anything less rounds down" {
@@ -28,8 +28,8 @@ test "the largest amounts don't overflow" {
   most = Int.max_value()
   largest = Losses.of_parts(0, most)
   expect modification(largest, Losses.of_parts(1, 0), full_weight).hundredths == i128(most) * 100
-  expect modification(Losses.of_parts(most, 0), largest, Plan {
-    ..plan,
+  expect modification(Losses.of_parts(most, 0), largest, Terms {
+    ..terms,
     weight: 0,
     ballast: most,
   }).hundredths == 150
@@ -37,5 +37,5 @@ test "the largest amounts don't overflow" {
 
 test "there's no mod without expected losses or ballast" {
   expect modification(Losses.zero(), Losses.zero(), full_weight) fails NothingExpected {}
-  expect modification(Losses.zero(), Losses.zero(), plan).hundredths == 100
+  expect modification(Losses.zero(), Losses.zero(), terms).hundredths == 100
 }

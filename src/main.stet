@@ -6,10 +6,11 @@ import cli
 import io
 import system
 import ./book { Book, ControlTotals }
-import ./formula { Plan, Weight }
+import ./formula { Terms, Weight }
 import ./history { Histories }
 import ./losses
 import ./money { WrittenCents }
+import ./plans { Plan }
 import ./rating { Employer }
 import ./worksheet
 
@@ -147,20 +148,17 @@ fn run(options: Options) {
   // It has no reasons of its own to refuse the data.
   claim if fails Failure.refused(_) { Book.read failed _ or rating.rate failed _ }
 
-  plan = Plan {
-    split_point: options.split_point.cents,
-    weight: options.weight,
-    ballast: options.ballast.cents,
-  }
+  terms = Terms { weight: options.weight, ballast: options.ballast.cents }
+  plan = Plan.flat(options.split_point.cents, terms)
 
   // Everyone is rated before anything is printed, so a refused run can't pass for a shorter one.
   print_sheets(worksheets_for(read_book(options), plan))
 }
 
 spec fn is_plan_of(plan: Plan, options: Options) -> Bool {
-  plan.split_point == options.split_point.cents
-    and plan.weight == options.weight
-    and plan.ballast == options.ballast.cents
+  plan.split_point == options.split_point.cents and every band in plan.bands {
+    band.terms == Terms { weight: options.weight, ballast: options.ballast.cents }
+  }
 }
 
 // Prints the message on standard error, with any control characters escaped, and returns the code.

@@ -1,9 +1,10 @@
 // Rates an employer, from its claims' values as frozen at each policy's valuation date.
 import time { Date }
-import ./formula { Modification, Plan }
+import ./formula { Modification }
 import ./history { Histories, Store, Valuation }
 import ./losses { Losses, is_sum }
 import ./money { Cents }
+import ./plans { Band, Plan }
 
 pub data Employer { id: Text, policies: List<Policy> }
 pub data Policy { id: Text, valuation_date: Date, expected: Losses, claim_ids: List<Text> }
@@ -22,6 +23,7 @@ pub data FrozenPolicy {
 
 pub data Rating {
   employer_id: Text,
+  band: Band,
   policies: List<FrozenPolicy>,
   actual: Losses,
   expected: Losses,
@@ -48,15 +50,17 @@ pub fn rate(employer: Employer, store: Store, plan: Plan) -> Rating {
   // It's refused only if a total doesn't fit, or if there's nothing to divide by.
   claim if fails {
     any Losses.sum(items) failed _ { items.sum(item => item.total) > Int.max_value() }
-      or (plan.ballast == 0 and every policy in employer.policies { policy.expected.total == 0 })
+      or (every policy in employer.policies { policy.expected.total == 0 }
+        and any band in plan.bands { band.covers(0) and band.terms.ballast == 0 })
   }
 
+  expected = Losses.sum(employer.policies.map(policy => policy.expected))
+  band = plan.band_for(expected.total)
   policies = employer.policies.map(policy => freeze(policy, store, plan.split_point))
   actual = Losses.sum(policies.map(policy => policy.actual))
-  expected = Losses.sum(policies.map(policy => policy.expected))
   proof no_policy_expects_more_than_the_total(employer.policies, policies, expected)
-  modification = formula.modification(actual, expected, plan)
-  Rating { employer_id: employer.id, policies, actual, expected, modification }
+  modification = formula.modification(actual, expected, band.terms)
+  Rating { employer_id: employer.id, band, policies, actual, expected, modification }
 }
 
 proof fn no_policy_expects_more_than_the_total(
@@ -70,12 +74,16 @@ proof fn no_policy_expects_more_than_the_total(
   claim every policy in policies { policy.expected.total <= sum.total }
 }
 
-// The mod follows from exactly the losses that the rating lists.
+// The mod follows from exactly the losses that the rating lists, under the band for its size.
 pub spec fn adds_up(rating: Rating, plan: Plan) -> Bool {
-  every policy in rating.policies { policy_adds_up(policy, plan.split_point) }
+  plan.bands.has(rating.band)
+    and rating.band.covers(rating.expected.total)
+    and every policy in rating.policies { policy_adds_up(policy, plan.split_point) }
     and is_sum(rating.actual, rating.policies.map(policy => policy.actual))
     and is_sum(rating.expected, rating.policies.map(policy => policy.expected))
-    and formula.follows_formula(rating.modification, rating.actual, rating.expected, plan)
+    and formula.follows_formula(
+      rating.modification, rating.actual, rating.expected, rating.band.terms,
+    )
 }
 
 pub spec fn policy_adds_up(policy: FrozenPolicy, split_point: Int) -> Bool {

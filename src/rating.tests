@@ -1,8 +1,9 @@
 import sim
 import tasks
+import ./formula { Terms }
 import ./helpers { date }
 
-const plan = Plan { split_point: 500, weight: 0.5, ballast: 1000 }
+const plan = Plan.flat(500, Terms { weight: 0.5, ballast: 1000 })
 
 fn valued(claim_id: Str, day: Str, value: Cents) -> Valuation {
   Valuation { claim_id, valued_on: date(day), value }
@@ -50,8 +51,10 @@ test "adding a claim, and then raising it, never lowers the mod" (
   others: List<u32>,
   one: u32,
   another: u32,
-  generated: Plan,
+  split_point: Cents,
+  terms: Terms,
 ) {
+  generated = Plan.flat(split_point, terms)
   with_new_claim = mod_of(others + [min(one, another)], generated)
   expect mod_of(others, generated) <= with_new_claim
   expect with_new_claim <= mod_of(others + [max(one, another)], generated)

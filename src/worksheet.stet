@@ -1,15 +1,16 @@
 // Lays out an employer's rating so that an analyst can check it by hand.
 import printf { replace_control_chars }
 import unicode
-import ./formula { Fraction, Plan }
+import ./formula { Fraction }
 import ./losses { Losses }
+import ./plans { Plan }
 import ./rating { FrozenPolicy, Rating }
 
 pub fn format(rating: Rating, plan: Plan) -> Text {
   var sections: List<Text> = [heading(rating, plan)]
   for policy in rating.policies { sections.push(policy_section(policy)) }
   sections.push("All policies\n" + loss_table([], rating.actual, rating.expected))
-  sections.push(calculation(rating, plan))
+  sections.push(calculation(rating))
   sections.join("\n")
 }
 
@@ -79,14 +80,15 @@ fn loss_row(label: Str, valued_on: Str, losses: Losses) -> List<Text> {
   ]
 }
 
-fn calculation(rating: Rating, plan: Plan) -> Text {
+fn calculation(rating: Rating) -> Text {
   mod = rating.modification
-  own_share = share(plan.weight, rating.actual.excess)
-  expected_share = share(1 - plan.weight, rating.expected.excess)
+  terms = rating.band.terms
+  own_share = share(terms.weight, rating.actual.excess)
+  expected_share = share(1 - terms.weight, rating.expected.excess)
   rows: List<List<Text>> = [
     ["  Actual primary", two_places(rating.actual.primary)],
     ["  Weighted excess", two_places(mod.weighted_excess), "{own_share} + {expected_share}"],
-    ["  Ballast", two_places(plan.ballast)],
+    ["  Ballast", two_places(terms.ballast)],
     ["  Adjusted actual", two_places(mod.numerator), "the sum of those three"],
     ["  Adjusted expected", two_places(mod.denominator), "expected loss + ballast"],
     ["  Modification", two_places(mod.hundredths), "adjusted actual / adjusted expected"],

@@ -1,9 +1,10 @@
 import ./book { Book }
+import ./formula { Terms }
 import ./helpers { claims_header, policies_header, valuations_header }
 import ./rating as ratings
 
 fn worksheet_of(policies: Str, claims: Str, valuations: Str) -> Text {
-  plan = Plan { split_point: 500, weight: 0.25, ballast: 1000 }
+  plan = Plan.flat(500, Terms { weight: 0.25, ballast: 1000 })
   book =
     Book.read(policies_header + policies, claims_header + claims, valuations_header + valuations)
   format(ratings.rate(book.employers[0], book.store, plan), plan)
