@@ -2,6 +2,7 @@
 // add up, as `rating.rate` claims that all of its own do.
 import ./formula
 import ./losses { Losses }
+import ./money { Cents }
 import ./plans { Plan }
 import ./rating { FrozenClaim, FrozenPolicy, Rating, adds_up, policy_adds_up }
 
@@ -15,7 +16,12 @@ pub proof fn raising_claims_never_lowers_the_mod(earlier: Rating, later: Rating,
   claim earlier.modification.hundredths <= later.modification.hundredths
 
   prove every at, policy in earlier.policies { is_no_smaller(policy, later.policies[at]) } by {
-    raised_claims_add_up_to_more(policy, later.policies[at], plan.split_point)
+    raised_claims_add_up_to_more(
+      policy,
+      later.policies[at],
+      plan.split_point,
+      earlier.band.terms.loss_limit,
+    )
   }
 
   larger_policies_never_lower_the_mod(earlier, later, plan)
@@ -40,8 +46,8 @@ pub proof fn adding_a_claim_never_lowers_the_mod(
   claim earlier.modification.hundredths <= later.modification.hundredths
 
   prove every at, policy in earlier.policies { is_no_smaller(policy, later.policies[at]) } by {
-    totals_by_claim(policy, plan.split_point)
-    totals_by_claim(later.policies[at], plan.split_point)
+    totals_by_claim(policy, plan.split_point, earlier.band.terms.loss_limit)
+    totals_by_claim(later.policies[at], plan.split_point, later.band.terms.loss_limit)
   }
 
   larger_policies_never_lower_the_mod(earlier, later, plan)
@@ -59,7 +65,7 @@ spec fn are_raised(earlier: [FrozenClaim], later: [FrozenClaim]) -> Bool {
   earlier.size == later.size and every at, each in earlier { value(each) <= value(later[at]) }
 }
 
-spec fn value(each: FrozenClaim) -> Int { each.loss?.parts.total else 0 }
+spec fn value(each: FrozenClaim) -> Int { each.loss?.value else 0 }
 spec fn primary(each: FrozenClaim) -> Int { each.loss?.parts.primary else 0 }
 spec fn excess(each: FrozenClaim) -> Int { each.loss?.parts.excess else 0 }
 
@@ -67,8 +73,8 @@ spec fn is_no_smaller(earlier: FrozenPolicy, later: FrozenPolicy) -> Bool {
   earlier.actual.primary <= later.actual.primary and earlier.actual.excess <= later.actual.excess
 }
 
-proof fn totals_by_claim(policy: FrozenPolicy, split_point: Int) {
-  require policy_adds_up(policy, split_point)
+proof fn totals_by_claim(policy: FrozenPolicy, split_point: Int, limit: Cents?) {
+  require policy_adds_up(policy, split_point, limit)
   claim policy.actual.primary == policy.claims.sum(each => primary(each))
   claim policy.actual.excess == policy.claims.sum(each => excess(each))
 
@@ -98,13 +104,14 @@ proof fn raised_claims_add_up_to_more(
   earlier: FrozenPolicy,
   later: FrozenPolicy,
   split_point: Int,
+  limit: Cents?,
 ) {
-  require policy_adds_up(earlier, split_point), policy_adds_up(later, split_point)
+  require policy_adds_up(earlier, split_point, limit), policy_adds_up(later, split_point, limit)
   require are_raised(earlier.claims, later.claims)
   claim is_no_smaller(earlier, later)
 
-  totals_by_claim(earlier, split_point)
-  totals_by_claim(later, split_point)
+  totals_by_claim(earlier, split_point, limit)
+  totals_by_claim(later, split_point, limit)
 }
 
 proof fn larger_policies_never_lower_the_mod(earlier: Rating, later: Rating, plan: Plan) {

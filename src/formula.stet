@@ -9,6 +9,7 @@ pub type Weight = Fraction where 0 <= it <= 1
 pub data Terms {
   weight: Weight,  // How far the employer's own excess losses count, in place of the expected ones.
   ballast: Cents,  // Added to both sides of the ratio, which draws a small employer's toward 1.
+  loss_limit: Cents? = none,  // The most that one claim counts for.
 }
 
 // The mod, with the steps that a worksheet shows. Sums of amounts may not fit in Cents.

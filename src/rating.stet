@@ -11,7 +11,9 @@ pub data Policy { id: Text, valuation_date: Date, expected: Losses, claim_ids: L
 
 // A claim is left out, and has no loss, if it had no valuation by its policy's valuation date.
 pub data FrozenClaim { id: Text, loss: Loss? }
-pub data Loss { valued_on: Date, parts: Losses }
+
+// The parts add up to less than the value if that's above the band's limit.
+pub data Loss { valued_on: Date, value: Cents, parts: Losses }
 
 pub data FrozenPolicy {
   id: Text,
@@ -39,6 +41,13 @@ pub fn rate(employer: Employer, store: Store, plan: Plan) -> Rating {
 
   claim if succeeds { adds_up(result, plan) }
 
+  // No claim counts for more than the band's limit.
+  claim if succeeds and result.band.terms.loss_limit is some(limit) {
+    every policy in result.policies {
+      every each in policy.claims { (each.loss?.parts.total else 0) <= limit }
+    }
+  }
+
   claim if succeeds {
     every policy in result.policies {
       any Histories.values_as_of(_, claim_ids, date) returned answers {
@@ -56,7 +65,8 @@ pub fn rate(employer: Employer, store: Store, plan: Plan) -> Rating {
 
   expected = Losses.sum(employer.policies.map(policy => policy.expected))
   band = plan.band_for(expected.total)
-  policies = employer.policies.map(policy => freeze(policy, store, plan.split_point))
+  limit = band.terms.loss_limit
+  policies = employer.policies.map(policy => freeze(policy, store, plan.split_point, limit))
   actual = Losses.sum(policies.map(policy => policy.actual))
   proof no_policy_expects_more_than_the_total(employer.policies, policies, expected)
   modification = formula.modification(actual, expected, band.terms)
@@ -78,7 +88,9 @@ proof fn no_policy_expects_more_than_the_total(
 pub spec fn adds_up(rating: Rating, plan: Plan) -> Bool {
   plan.bands.has(rating.band)
     and rating.band.covers(rating.expected.total)
-    and every policy in rating.policies { policy_adds_up(policy, plan.split_point) }
+    and every policy in rating.policies {
+      policy_adds_up(policy, plan.split_point, rating.band.terms.loss_limit)
+    }
     and is_sum(rating.actual, rating.policies.map(policy => policy.actual))
     and is_sum(rating.expected, rating.policies.map(policy => policy.expected))
     and formula.follows_formula(
@@ -86,9 +98,13 @@ pub spec fn adds_up(rating: Rating, plan: Plan) -> Bool {
     )
 }
 
-pub spec fn policy_adds_up(policy: FrozenPolicy, split_point: Int) -> Bool {
+pub spec fn policy_adds_up(policy: FrozenPolicy, split_point: Int, limit: Cents?) -> Bool {
   every each in policy.claims {
-    if each.loss is some(loss) { loss.parts.primary == min(loss.parts.total, split_point) }
+    if each.loss is some(loss) {
+      loss.parts.total
+          == (if limit is some(most) and loss.value > most { most } else { loss.value })
+        and loss.parts.primary == min(loss.parts.total, split_point)
+    }
   } and is_sum(policy.actual, policy.claims.filter_map(each => each.loss?.parts))
 }
 
@@ -116,13 +132,13 @@ spec fn uses_answers(
     and every at, each in frozen.claims {
       each.id == claim_ids[at]
         and each.loss?.valued_on == answers[at]?.valued_on
-        and each.loss?.parts.total == answers[at]?.value
+        and each.loss?.value == answers[at]?.value
     }
 }
 
-fn freeze(policy: Policy, store: Store, split_point: Cents) -> FrozenPolicy {
+fn freeze(policy: Policy, store: Store, split_point: Cents, limit: Cents?) -> FrozenPolicy {
   claim if succeeds {
-    is_frozen(result, policy) and policy_adds_up(result, split_point)
+    is_frozen(result, policy) and policy_adds_up(result, split_point, limit)
   }
 
   claim if succeeds {
@@ -133,7 +149,7 @@ fn freeze(policy: Policy, store: Store, split_point: Cents) -> FrozenPolicy {
   valuations = store.values_as_of(policy.claim_ids, policy.valuation_date)
   claims = List.filled_by(valuations.size, at => FrozenClaim {
     id: policy.claim_ids[at],
-    loss: valuations[at].map(valuation => loss_at(valuation, split_point)),
+    loss: valuations[at].map(valuation => loss_at(valuation, split_point, limit)),
   })
 
   FrozenPolicy {
@@ -145,6 +161,8 @@ fn freeze(policy: Policy, store: Store, split_point: Cents) -> FrozenPolicy {
   }
 }
 
-fn loss_at(valuation: Valuation, split_point: Cents) -> Loss {
-  Loss { valued_on: valuation.valued_on, parts: Losses.split(valuation.value, split_point) }
+fn loss_at(valuation: Valuation, split_point: Cents, limit: Cents?) -> Loss {
+  value = valuation.value
+  limited = if limit is some(most) { min(value, most) } else { value }
+  Loss { valued_on: valuation.valued_on, value, parts: Losses.split(limited, split_point) }
 }

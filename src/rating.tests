@@ -26,12 +26,12 @@ test "each policy's claims are frozen at its own date" {
   expect rating.policies.flat_map(each => each.claims) == [
     FrozenClaim {
       id: "a",
-      loss: Loss { valued_on: date("2025-01-01"), parts: Losses.of_parts(400, 0) },
+      loss: Loss { valued_on: date("2025-01-01"), value: 400, parts: Losses.of_parts(400, 0) },
     },
     FrozenClaim { id: "b", loss: none },
     FrozenClaim {
       id: "c",
-      loss: Loss { valued_on: date("2026-01-01"), parts: Losses.of_parts(500, 300) },
+      loss: Loss { valued_on: date("2026-01-01"), value: 800, parts: Losses.of_parts(500, 300) },
     },
   ]
   expect rating.actual == Losses.of_parts(900, 300)
@@ -39,11 +39,30 @@ test "each policy's claims are frozen at its own date" {
   expect rating.modification.hundredths == 118  // (900 + 450 + 1000) / (1000 + 1000)
 }
 
-fn mod_of(values: [u32], generated: Plan) -> i128 {
+fn rating_of(values: [Cents], generated: Plan) -> Rating {
   valuations = List.filled_by(values.size, at => valued("c{at}", "2025-01-01", values[at]))
   claim_ids = valuations.map(valuation => valuation.claim_id)
   employer = Employer { id: "acme", policies: [policy("p", "2025-07-01", claim_ids)] }
-  rate(employer, Histories.load(valuations), generated).modification.hundredths
+  rate(employer, Histories.load(valuations), generated)
+}
+
+test "a loss is limited before it's split, and expected losses aren't limited" {
+  limited = Plan.flat(100, Terms { weight: 0.5, ballast: 1000, loss_limit: 150 })
+  rating = rating_of([149, 150, 151], limited)
+  expect rating.policies[0].claims.map(each => each.loss?.parts.total) == [149, 150, 150]
+  expect rating.actual == Losses.of_parts(300, 149)
+  expect rating.expected == Losses.of_parts(200, 300)
+}
+
+test "a total is too large only if the limited losses don't fit" {
+  most = Int.max_value()
+  terms = Terms { weight: 0.5, ballast: 1000, loss_limit: most / 2 }
+  expect rating_of([most, most, 1], Plan.flat(500, terms)).actual.total == most
+  expect rating_of([most, most, 2], Plan.flat(500, terms)) fails losses.TooLarge {}
+}
+
+fn mod_of(values: [u32], generated: Plan) -> i128 {
+  rating_of(values.map(value => Cents(value)), generated).modification.hundredths
 }
 
 // fairness.stet proves this from the store's answers on. Here the real store gives them.

@@ -3,12 +3,16 @@ import printf { replace_control_chars }
 import unicode
 import ./formula { Fraction }
 import ./losses { Losses }
+import ./money { Cents }
 import ./plans { Plan }
 import ./rating { FrozenPolicy, Rating }
 
 pub fn format(rating: Rating, plan: Plan) -> Text {
   var sections: List<Text> = [heading(rating, plan)]
-  for policy in rating.policies { sections.push(policy_section(policy)) }
+  for policy in rating.policies {
+    sections.push(policy_section(policy, rating.band.terms.loss_limit))
+  }
+
   sections.push("All policies\n" + loss_table([], rating.actual, rating.expected))
   sections.push(calculation(rating))
   sections.join("\n")
@@ -24,18 +28,26 @@ fn heading(rating: Rating, plan: Plan) -> Text {
     """
 }
 
-fn policy_section(policy: FrozenPolicy) -> Text {
-  var counted = List<List<Text>>(), left_out = ""
+fn policy_section(policy: FrozenPolicy, loss_limit: Cents?) -> Text {
+  var counted = List<List<Text>>(), limited = "", left_out = ""
   for each in policy.claims {
+    id = replace_control_chars(each.id)
     if each.loss is some(loss) {
-      counted.push(loss_row(replace_control_chars(each.id), "{loss.valued_on}", loss.parts))
+      counted.push(loss_row(id, "{loss.valued_on}", loss.parts))
+      if loss.value > loss.parts.total {
+        limited.add("    {id}, valued at {two_places(loss.value)}\n")
+      }
     } else {
-      left_out.add("    {replace_control_chars(each.id)}\n")
+      left_out.add("    {id}\n")
     }
   }
 
   var section = "Policy {replace_control_chars(policy.id)}, valued as of {policy.valuation_date}\n"
   section.add(loss_table(counted, policy.actual, policy.expected))
+  if loss_limit is some(limit) and not limited.is_empty() {
+    section.add("  Limited to {two_places(limit)}:\n{limited}")
+  }
+
   if not left_out.is_empty() {
     section.add("  Left out, with no valuation by {policy.valuation_date}:\n{left_out}")
   }

@@ -3,8 +3,10 @@ import ./formula { Terms }
 import ./helpers { claims_header, policies_header, valuations_header }
 import ./rating as ratings
 
-fn worksheet_of(policies: Str, claims: Str, valuations: Str) -> Text {
-  plan = Plan.flat(500, Terms { weight: 0.25, ballast: 1000 })
+const usual = Terms { weight: 0.25, ballast: 1000 }
+
+fn worksheet_of(policies: Str, claims: Str, valuations: Str, terms: Terms = usual) -> Text {
+  plan = Plan.flat(500, terms)
   book =
     Book.read(policies_header + policies, claims_header + claims, valuations_header + valuations)
   format(ratings.rate(book.employers[0], book.store, plan), plan)
@@ -51,6 +53,29 @@ test "a worksheet shows the losses, the claims left out and the calculation" {
       Modification        1.25  adjusted actual / adjusted expected
 
     """
+}
+
+test "claims above the limit are listed with their values, before those left out" {
+  sheet = worksheet_of(
+    "p,Acme,2026-07-01,200,400\n",
+    "a,p\nb,p\nc,p\n\"d\nforged\",p\n",
+    "b,2026-07-01,901\nc,2026-07-01,900\n\"d\nforged\",2026-07-01,100000\n",
+    Terms { ..usual, loss_limit: 900 },
+  )
+  expect sheet.lines()[4..16] == [
+    "  Claim     Valued on    Loss  Primary  Excess",
+    "  b         2026-07-01   9.00     5.00    4.00",
+    "  c         2026-07-01   9.00     5.00    4.00",
+    "  d\u{fffd}forged  2026-07-01   9.00     5.00    4.00",
+    "  Actual                27.00    15.00   12.00",
+    "  Expected               6.00     2.00    4.00",
+    "  Limited to 9.00:",
+    "    b, valued at 9.01",
+    "    d\u{fffd}forged, valued at 1,000.00",
+    "  Left out, with no valuation by 2026-07-01:",
+    "    a",
+    "",
+  ]
 }
 
 test "an id can't add a line to a worksheet" {
