@@ -4,12 +4,15 @@ import ./money { Cents }
 
 pub type Fraction = Decimal(4)
 pub type Weight = Fraction where 0 <= it <= 1
+pub type Factor = Decimal(2)
+pub type MaxMod = Factor where 1 <= it <= 99.99
 
 // The figures that the bureau's rating plan sets for an employer.
 pub data Terms {
   weight: Weight,  // How far the employer's own excess losses count, in place of the expected ones.
   ballast: Cents,  // Added to both sides of the ratio, which draws a small employer's toward 1.
   loss_limit: Cents? = none,  // The most that one claim counts for.
+  max_mod: MaxMod? = none,
 }
 
 // The mod, with the steps that a worksheet shows. Sums of amounts may not fit in Cents.
@@ -17,6 +20,7 @@ pub data Modification {
   weighted_excess: Cents,
   numerator: i128,
   denominator: i128,
+  before_maximum: i128,  // The rounded ratio, also in hundredths.
   hundredths: i128,
 }
 
@@ -45,7 +49,12 @@ pub spec fn follows_formula(
   )
     and mod.numerator == actual.primary + mod.weighted_excess + terms.ballast
     and mod.denominator == expected.total + terms.ballast
-    and is_rounded(mod.hundredths, 100 * mod.numerator, mod.denominator)
+    and is_rounded(mod.before_maximum, 100 * mod.numerator, mod.denominator)
+    and if terms.max_mod is some(most) and mod.before_maximum > most.units {
+      mod.hundredths == most.units
+    } else {
+      mod.hundredths == mod.before_maximum
+    }
 }
 
 pub fn modification(actual: Losses, expected: Losses, terms: Terms) -> Modification {
@@ -67,12 +76,14 @@ pub fn modification(actual: Losses, expected: Losses, terms: Terms) -> Modificat
 
   weighted_excess = weigh(actual.excess, expected.excess, terms.weight)
   numerator = i128(actual.primary) + weighted_excess + terms.ballast
-  Modification {
-    weighted_excess,
-    numerator,
-    denominator,
-    hundredths: divide_half_up(100 * numerator, denominator),
+  before_maximum = divide_half_up(100 * numerator, denominator)
+  hundredths = if terms.max_mod is some(most) {
+    min(before_maximum, most.units)
+  } else {
+    before_maximum
   }
+
+  Modification { weighted_excess, numerator, denominator, before_maximum, hundredths }
 }
 
 // The two shares are rounded together. Rounded apart, they could add a cent to equal amounts.

@@ -8,6 +8,7 @@ test "a mod worked by hand" {
     weighted_excess: 3_630_000,
     numerator: 8_930_000,
     denominator: 8_000_000,
+    before_maximum: 112,
     hundredths: 112,
   }
 
@@ -22,6 +23,14 @@ test "a half rounds up, and anything less rounds down" {
   expect weigh(1, 0, 0.4999) == 0
   expect weigh(1, 0, 0.5) == 1
   expect weigh(1, 1, 0.5) == 1
+}
+
+test "the maximum applies to the rounded mod" {
+  (actual, before_maximum, hundredths) =
+    each((139_499, 139, 139), (140_499, 140, 140), (140_500, 141, 140))
+  capped = Terms { ..full_weight, max_mod: 1.4 }
+  mod = modification(Losses.of_parts(actual, 0), Losses.of_parts(100_000, 0), capped)
+  expect mod.before_maximum == before_maximum and mod.hundredths == hundredths
 }
 
 test "the largest amounts don't overflow" {

@@ -41,11 +41,15 @@ pub fn rate(employer: Employer, store: Store, plan: Plan) -> Rating {
 
   claim if succeeds { adds_up(result, plan) }
 
-  // No claim counts for more than the band's limit.
+  // No claim counts for more than the band's limit, and the mod isn't above its maximum.
   claim if succeeds and result.band.terms.loss_limit is some(limit) {
     every policy in result.policies {
       every each in policy.claims { (each.loss?.parts.total else 0) <= limit }
     }
+  }
+
+  claim if succeeds and result.band.terms.max_mod is some(most) {
+    result.modification.hundredths <= most.units
   }
 
   claim if succeeds {

@@ -97,14 +97,22 @@ fn calculation(rating: Rating) -> Text {
   terms = rating.band.terms
   own_share = share(terms.weight, rating.actual.excess)
   expected_share = share(1 - terms.weight, rating.expected.excess)
-  rows: List<List<Text>> = [
+  var rows: List<List<Text>> = [
     ["  Actual primary", two_places(rating.actual.primary)],
     ["  Weighted excess", two_places(mod.weighted_excess), "{own_share} + {expected_share}"],
     ["  Ballast", two_places(terms.ballast)],
     ["  Adjusted actual", two_places(mod.numerator), "the sum of those three"],
     ["  Adjusted expected", two_places(mod.denominator), "expected loss + ballast"],
-    ["  Modification", two_places(mod.hundredths), "adjusted actual / adjusted expected"],
   ]
+
+  ratio = "adjusted actual / adjusted expected"
+  if mod.hundredths < mod.before_maximum {
+    rows.push(["  Before maximum", two_places(mod.before_maximum), ratio])
+    rows.push(["  Modification", two_places(mod.hundredths), "the band's maximum"])
+  } else {
+    rows.push(["  Modification", two_places(mod.hundredths), ratio])
+  }
+
   "Calculation\n" + unicode.format_table(rows, [:left, :right, :left])
 }
 

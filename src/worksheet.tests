@@ -1,5 +1,5 @@
 import ./book { Book }
-import ./formula { Terms }
+import ./formula { MaxMod, Terms }
 import ./helpers { claims_header, policies_header, valuations_header }
 import ./rating as ratings
 
@@ -75,6 +75,25 @@ test "claims above the limit are listed with their values, before those left out
     "  Left out, with no valuation by 2026-07-01:",
     "    a",
     "",
+  ]
+}
+
+fn sheet_with_maximum(max_mod: MaxMod?) -> Text {
+  worksheet_of("p,Acme,2026-07-01,200,400\n", "a,p\n", "a,2026-07-01,1300\n", Terms {
+    ..usual,
+    max_mod,
+  })
+}
+
+test "the maximum is shown only if it lowers the mod" {
+  expect sheet_with_maximum(1.25) == sheet_with_maximum(none)
+
+  lowered = sheet_with_maximum(1.24)
+  expect lowered.starts_with("Employer Acme: modification 1.24\n")
+  expect lowered.lines().last_items(3) == [
+    "  Adjusted expected  16.00  expected loss + ballast",
+    "  Before maximum      1.25  adjusted actual / adjusted expected",
+    "  Modification        1.24  the band's maximum",
   ]
 }
 
