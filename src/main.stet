@@ -1,7 +1,7 @@
-// mods POLICIES CLAIMS VALUATIONS --split-point CENTS --weight WEIGHT --ballast CENTS
-//   [--values-total CENTS] [--expected-total CENTS]
+// mods POLICIES CLAIMS VALUATIONS --split-point CENTS
+//   (--plan FILE | --weight WEIGHT --ballast CENTS) [--values-total CENTS] [--expected-total CENTS]
 //
-// Reads the three files, and prints a worksheet for each employer.
+// Reads the files, and prints a worksheet for each employer.
 import cli
 import io
 import system
@@ -12,6 +12,7 @@ import ./losses
 import ./money { WrittenCents }
 import ./plans { Plan }
 import ./rating { Employer }
+import ./rows { Problem }
 import ./worksheet
 
 // Computes each employer's experience modification, from claim values frozen at each policy's
@@ -19,19 +20,26 @@ import ./worksheet
 data Options {
   // CSV with policy, employer, valuation_date, expected_primary_cents and expected_excess_cents
   policies: cli.File,
-  claims: cli.File,             // CSV with claim and policy
-  valuations: cli.File,         // CSV with claim, date and value_cents
-  split_point: WrittenCents,    // the most of one loss that's primary
-  weight: Weight,               // how far an employer's own excess losses count
-  ballast: WrittenCents,        // added to both actual and expected losses
+  claims: cli.File,           // CSV with claim and policy
+  valuations: cli.File,       // CSV with claim, date and value_cents
+  split_point: WrittenCents,  // the most of one loss that's primary
+  // CSV with from_cents, below_cents, weight, ballast_cents, loss_limit_cents and max_mod
+  plan: cli.File?,
+  weight: Weight?,              // without a plan: how far an employer's own excess losses count
+  ballast: WrittenCents?,       // without a plan: added to both actual and expected losses
   values_total: WrittenCents?,  // what value_cents adds up to, over every row of VALUATIONS
   // what both expected columns add up to, over every row of POLICIES
   expected_total: WrittenCents?,
 }
+  where plan is none or weight is none, "--plan can't be given with --weight",
+    plan is none or ballast is none, "--plan can't be given with --ballast",
+    plan is not none or weight is not none, "--weight is needed",
+    plan is not none or ballast is not none, "--ballast is needed"
 
 Options is cli.Cli {
   policies as "POLICIES", claims as "CLAIMS", valuations as "VALUATIONS"
-  split_point as "--split-point CENTS", weight as "--weight WEIGHT", ballast as "--ballast CENTS"
+  split_point as "--split-point CENTS", plan as "--plan FILE"
+  weight as "--weight WEIGHT", ballast as "--ballast CENTS"
   values_total as "--values-total CENTS", expected_total as "--expected-total CENTS"
 }
 
@@ -42,7 +50,7 @@ fn read_file(file: cli.File) -> Text {
   io.read_text(file.path()) catch e { fail Failure.read_failed("{e}") }
 }
 
-fn read_book(options: Options) -> Book {
+fn read_inputs(options: Options) -> (Book, Plan) {
   policies = read_file(options.policies)
   claims = read_file(options.claims)
   valuations = read_file(options.valuations)
@@ -51,16 +59,33 @@ fn read_book(options: Options) -> Book {
     expected: options.expected_total?.cents,
   }
 
-  Book.read(policies, claims, valuations, totals) catch problem {
-    file = match problem.source {
-      :policies => options.policies.text()
-      :claims => options.claims.text()
-      :valuations => options.valuations.text()
-    }
+  plan = read_plan(options)
+  whole = Book.read(policies, claims, valuations, totals) catch e { fail refusal_for(e, options) }
+  (whole, plan)
+}
 
-    place = if problem.line is some(line) { "{file}:{line}" } else { "{file}" }
-    fail Failure.refused("{place}: {problem.message}")
+fn read_plan(options: Options) -> Plan {
+  split_point = options.split_point.cents
+  if options.plan is some(file) {
+    text = read_file(file)
+    return Plan.read(text, split_point) catch e { fail refusal_for(e, options) }
   }
+
+  (some(weight), some(ballast)) =
+    (options.weight, options.ballast) else panic("Options needs both if there's no plan")
+  Plan.flat(split_point, Terms { weight, ballast: ballast.cents })
+}
+
+fn refusal_for(problem: Problem, options: Options) -> Failure {
+  file = match problem.source {
+    :policies => options.policies.text()
+    :claims => options.claims.text()
+    :valuations => options.valuations.text()
+    :plan => options.plan?.text() else panic("a plan is read only if it was given")
+  }
+
+  place = if problem.line is some(line) { "{file}:{line}" } else { "{file}" }
+  :refused("{place}: {problem.message}")
 }
 
 fn worksheet_for(employer: Employer, book: Book, plan: Plan) -> Text {
@@ -146,19 +171,29 @@ fn run(options: Options) {
   claim if fails Failure.refused(_) { io.printed() == "" }
 
   // It has no reasons of its own to refuse the data.
-  claim if fails Failure.refused(_) { Book.read failed _ or rating.rate failed _ }
+  claim if fails Failure.refused(_) {
+    Plan.read failed _ or Book.read failed _ or rating.rate failed _
+  }
 
-  terms = Terms { weight: options.weight, ballast: options.ballast.cents }
-  plan = Plan.flat(options.split_point.cents, terms)
+  (joined, plan) = read_inputs(options)
 
   // Everyone is rated before anything is printed, so a refused run can't pass for a shorter one.
-  print_sheets(worksheets_for(read_book(options), plan))
+  print_sheets(worksheets_for(joined, plan))
 }
 
+// It's the plan that was read, or else just the weight and ballast that were given.
 spec fn is_plan_of(plan: Plan, options: Options) -> Bool {
-  plan.split_point == options.split_point.cents and every band in plan.bands {
-    band.terms == Terms { weight: options.weight, ballast: options.ballast.cents }
-  }
+  plan.split_point == options.split_point.cents
+    and if options.plan is not none {
+      any Plan.read(_, _) returned found { plan == found }
+    } else {
+      plan.is_flat and every band in plan.bands {
+        band.terms.weight == options.weight
+          and band.terms.ballast == options.ballast?.cents
+          and band.terms.loss_limit is none
+          and band.terms.max_mod is none
+      }
+    }
 }
 
 // Prints the message on standard error, with any control characters escaped, and returns the code.

@@ -1,13 +1,16 @@
 // These tests run the real main and the real Rust store on a simulated machine.
 import random
 import server/scenarios { CommandResult, run_command, start_command }
-import ./helpers { Day, claims_header, look_alike_ids, policies_header, valuations_header }
+import ./helpers {
+  Day, claims_header, look_alike_ids, plan_header, policies_header, valuations_header,
+}
 import ./model { Amount, ModelClaim, ModelPlan, ModelPolicy }
 import ./money { Cents }
 import ./rows
 
 const files = "p.csv c.csv v.csv"
 const usual = "{files} --split-point 500 --weight 0.25 --ballast 1000"
+const with_plan = "{files} --split-point 500 --plan plan.csv"
 const one_policy = "p,acme,2026-07-01,200,400\n"
 const two_to_the_63 = "9223372036854775808"
 
@@ -24,6 +27,8 @@ fn with_rows(policies: Str, claims: Str, valuations: Str, scene: fn()) {
     scene,
   )
 }
+
+fn write_plan(bands: Str) { scenarios.write_file("plan.csv", plan_header + bands) }
 
 fn refusal(exit_code: u8, message: Str) -> CommandResult {
   CommandResult { exit_code, stderr: "mods: {message}\n" }
@@ -97,6 +102,85 @@ test "a wrong command line exits with 2" with scenarios {
   })
 }
 
+test "a run needs a plan, or else a weight and a ballast" with scenarios {
+  (rest, message) = each(
+    ("--plan plan.csv --weight 0.2", "--plan can't be given with --weight"),
+    ("--plan plan.csv --ballast 1", "--plan can't be given with --ballast"),
+    ("--plan plan.csv --weight 0.2 --ballast 1", "--plan can't be given with --weight"),
+    ("--plan plan.csv --plan plan.csv", "--plan was given twice"),
+    ("", "--weight is needed"),
+    ("--ballast 1", "--weight is needed"),
+    ("--weight 0.2", "--ballast is needed"),
+  )
+  with_rows(one_policy, "", "", () => {
+    write_plan("0,,0.2,1,,\n")
+    expect run_command("{files} --split-point 500 {rest}") == refusal(2, "{message} (see --help)")
+  })
+}
+
+test "a file that can't be read is reported before a bad plan, and that before bad rows"
+    with scenarios {
+  with_rows(one_policy.repeat(2), "", "", () => {
+    expect run_command(with_plan) == refusal(2, "\"plan.csv\": no such file or folder")
+    write_plan("")
+    expect run_command(with_plan.replace("v.csv", "x.csv"))
+      == refusal(2, "\"x.csv\": no such file or folder")
+    expect run_command(with_plan)
+      == refusal(1, "plan.csv: there's no top band: no band covers 0 cents and up")
+  })
+}
+
+test "a bad plan is refused, even where no employer is affected" with scenarios {
+  (top_band, message) = each(
+    ("", "plan.csv: there's no top band: no band covers 25000000 cents and up"),
+    ("25000001,,0.45,9000000,,", "plan.csv: there's a gap: no band covers 25000000 cents"),
+    (
+      "24999999,,0.45,9000000,,",
+      "plan.csv: there's an overlap: more than one band covers 24999999 cents",
+    ),
+    (
+      "25000000,,0.45,9000000,250000,",
+      "plan.csv:4: loss_limit_cents: can't be below the split point, 1850000",
+    ),
+  )
+  with_rows(each("", example_policies), "", "", () => {
+    write_plan("{lower_bands}{top_band}\n")
+    expect run_command(example_plan_run) == refusal(1, message)
+  })
+}
+
+test "an employer is rated under the band for its expected losses" with scenarios {
+  with_rows(
+    "{one_policy}q,zinc,2026-07-01,200,399\n",
+    "a,p\nb,q\n",
+    "a,2026-01-01,1300\nb,2026-01-01,1300\n",
+    () => {
+      write_plan("600,,0.25,1000,,\n0,600,0.5,0,700,1.3\n")
+      expect run_command(with_plan).stdout
+          .lines()
+          .filter(line => line.starts_with("Employer") or line.starts_with("Band"))
+        == [
+          "Employer acme: modification 1.25",
+          "Band: 6.00 and up. Loss limit: none. Maximum mod: none.",
+          "Employer zinc: modification 1.30",
+          "Band: 0.00 to below 6.00. Loss limit: 7.00. Maximum mod: 1.30.",
+        ]
+    },
+  )
+}
+
+test "nothing to divide by goes by the band's own ballast" with scenarios {
+  with_rows("{one_policy}q,zinc,2026-07-01,0,0\n", "", "", () => {
+    write_plan("0,1,0.5,1,,\n1,,0.5,0,,\n")
+    expect run_command(with_plan).exit_code == 0
+    write_plan("0,1,0.5,0,,\n1,,0.5,1,,\n")
+    expect run_command(with_plan) == refusal(
+      1,
+      "employer zinc can't be rated: its expected losses and the ballast are both zero",
+    )
+  })
+}
+
 test "a reader that goes away ends the tool with 141" with scenarios {
   with_rows(one_policy, "", "", () => {
     process = start_command(usual)
@@ -106,6 +190,11 @@ test "a reader that goes away ends the tool with 141" with scenarios {
 }
 
 const example_run = "{files} --split-point 1850000 --weight 0.2 --ballast 3000000"
+const example_plan_run = "{files} --split-point 1850000 --plan plan.csv"
+
+const lower_bands =
+  "0,5000000,0.05,2500000,4000000,1.4\n5000000,25000000,0.2,3000000,5000000,1.50\n"
+
 const example_policies = """
   WC-2023-17,Acme Tools,2025-07-01,700000,1700000
   WC-2024-17,Acme Tools,2026-07-01,800000,1800000
@@ -464,13 +553,14 @@ test "a damaged file is either rated or refused in one line" (
   new_byte: u8?,
 ) with scenarios {
   with_rows(one_policy, "a,p\n\"b\",p\n", "a,2026-01-01,1300\r\nb,2026-07-02,9\n", () => {
-    name = "{source.name.first_bytes(1)}.csv"
+    write_plan("0,600,0.5,10,700,1.3\n600,,0.25,1000,,\n")
+    name = if source is :plan { "plan.csv" } else { "{source.name.first_bytes(1)}.csv" }
     var contents = scenarios.read_file_bytes(name) else panic("it was just written")
     at = Int(position) % contents.size
     if new_byte is some(byte) { contents[at] = byte } else { contents.truncate(at) }
     scenarios.write_file(name, contents)
 
-    outcome = run_command(usual)
+    outcome = run_command(if source is :plan { with_plan } else { usual })
     if outcome.exit_code == 0 {
       expect outcome.stderr == ""
     } else {

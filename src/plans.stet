@@ -1,6 +1,7 @@
 // A bureau's rating plan, which sets an employer's terms by its size.
 import ./formula { Terms }
 import ./money { Cents }
+import ./rows { BandRow, Problem }
 
 // The terms for the employers whose expected losses are in a range. The top band has no end.
 pub data Band { from: Cents, below: Cents?, terms: Terms }
@@ -10,7 +11,11 @@ pub spec fn Band.covers(self, amount: Int) -> Bool {
   @from <= amount and if @below is some(end) { amount < end }
 }
 
-pub type Plan { pub readonly split_point: Cents, pub readonly bands: List<Band> }
+pub type Plan {
+  pub readonly split_point: Cents,
+  pub readonly bands: List<Band>,
+  pub readonly is_flat: Bool,  // Its one band only holds the options, so worksheets don't show it.
+}
   claim are_end_to_end(@bands)
 
 // The first starts at 0, each ends where the next one starts, and only the last has no end.
@@ -20,7 +25,71 @@ spec fn are_end_to_end(bands: [Band]) -> Bool {
 
 // The same terms for employers of every size.
 pub fn Plan.flat(split_point: Cents, terms: Terms) -> Plan {
-  Plan { split_point, bands: [Band { from: 0, below: none, terms }] }
+  Plan { split_point, bands: [Band { from: 0, below: none, terms }], is_flat: true }
+}
+
+pub fn Plan.read(text: Str, split_point: Cents) -> Plan {
+  claim if succeeds { result.split_point == split_point and not result.is_flat }
+
+  // Its bands are the file's rows, just as they were read.
+  claim if succeeds {
+    result.bands.size == BandRow.read.calls.size == rows.row_count(text)
+      and every band in result.bands {
+        any BandRow.read(_) returned row { is_band_row(band, row) }
+      }
+      and every BandRow.read(_) returned row {
+        any band in result.bands { is_band_row(band, row) }
+      }
+  }
+
+  claim if succeeds {
+    every band in result.bands {
+      if band.terms.loss_limit is some(limit) { limit >= split_point }
+    }
+  }
+
+  var bands = List<Band>()
+  var reader = rows.Reader(:plan, text)
+  while reader.next() { bands.push(read_band(reader, split_point)) }
+
+  Plan.of_bands(split_point, bands) catch flaw {
+    message = match flaw {
+      :gap(amount) => "there's a gap: no band covers {amount} cents"
+      :overlap(amount) => "there's an overlap: more than one band covers {amount} cents"
+      :no_top_band(amount) => "there's no top band: no band covers {amount} cents and up"
+    }
+
+    fail Problem { source: :plan, line: none, message }
+  }
+}
+
+fn read_band(reader: rows.Reader, split_point: Cents) -> Band {
+  row = BandRow.read(reader)
+  if row.below_cents is some(below) and below <= row.from_cents {
+    fail reader.problem("below_cents: must be above from_cents")
+  }
+
+  if row.loss_limit_cents is some(limit) and limit < split_point {
+    fail reader.problem("loss_limit_cents: can't be below the split point, {split_point}")
+  }
+
+  terms = Terms {
+    weight: row.weight,
+    ballast: row.ballast_cents,
+    loss_limit: row.loss_limit_cents,
+    max_mod: row.max_mod,
+  }
+
+  Band { from: row.from_cents, below: row.below_cents, terms }
+}
+
+spec fn is_band_row(band: Band, row: BandRow) -> Bool {
+  band.from == row.from_cents
+    and band.below == row.below_cents
+    and band.terms.weight == row.weight
+    and band.terms.ballast == row.ballast_cents
+    and band.terms.loss_limit == row.loss_limit_cents
+    and band.terms.max_mod == row.max_mod
 }
 
 // Each case holds an amount that isn't in exactly one band.
@@ -53,7 +122,7 @@ fn Plan.of_bands(split_point: Cents, bands: [Band]) -> Plan {
   }
 
   if uncovered_from is some(start) { fail Flaw.no_top_band(start) }
-  Plan { split_point, bands: sorted }
+  Plan { split_point, bands: sorted, is_flat: false }
 }
 
 pub fn Plan.band_for(self, expected: Cents) -> Band {

@@ -1,8 +1,9 @@
-// Reads the rows of the analyst's three CSV files.
+// Reads the rows of the analyst's CSV files.
 import csv
 import time { Date }
 import unicode
-import ./money { WrittenCents }
+import ./formula { Factor, Fraction, MaxMod, Weight }
+import ./money { Cents, WrittenCents }
 import ./spelling { is_visible }
 
 // A file, with the columns that it needs.
@@ -10,6 +11,7 @@ pub table Source | columns: [Str] {
   policies       | ["policy", "employer", "valuation_date", "expected_primary_cents", "expected_excess_cents"]
   claims         | ["claim", "policy"]
   valuations     | ["claim", "date", "value_cents"]
+  plan           | ["from_cents", "below_cents", "weight", "ballast_cents", "loss_limit_cents", "max_mod"]
 }
 
 // Something in a file that stops the run. It has no line if it's about the whole file.
@@ -34,6 +36,15 @@ pub data PolicyRow {
 pub data ClaimRow { claim_id: Id, policy: Id }
 pub data ValuationRow { claim_id: Id, date: Date, value_cents: WrittenCents }
 
+pub data BandRow {
+  from_cents: Cents,
+  below_cents: Cents?,
+  weight: Weight,
+  ballast_cents: Cents,
+  loss_limit_cents: Cents?,
+  max_mod: MaxMod?,
+}
+
 pub fn PolicyRow.read(reader: Reader) -> PolicyRow {
   PolicyRow {
     policy: reader.id("policy"),
@@ -53,6 +64,17 @@ pub fn ValuationRow.read(reader: Reader) -> ValuationRow {
     claim_id: reader.id("claim"),
     date: reader.date("date"),
     value_cents: reader.cents("value_cents"),
+  }
+}
+
+pub fn BandRow.read(reader: Reader) -> BandRow {
+  BandRow {
+    from_cents: reader.cents("from_cents").cents,
+    below_cents: reader.optional_cents("below_cents"),
+    weight: reader.weight("weight"),
+    ballast_cents: reader.cents("ballast_cents").cents,
+    loss_limit_cents: reader.optional_cents("loss_limit_cents"),
+    max_mod: reader.optional_max_mod("max_mod"),
   }
 }
 
@@ -163,4 +185,23 @@ fn exported_date(cell: Str) -> Date? {
 
 fn Reader.cents(self, column: Str) -> WrittenCents {
   WrittenCents.read(@cell(column)) else fail @problem("{column}: {WrittenCents.misfit}")
+}
+
+fn Reader.optional_cents(self, column: Str) -> Cents? {
+  if @cell(column).is_empty() { none } else { @cents(column).cents }
+}
+
+fn Reader.weight(self, column: Str) -> Weight {
+  if Fraction.read(@cell(column)) is some(number) and Weight.of(number) is some(weight) {
+    return weight
+  }
+
+  fail @problem("{column}: must be from 0 to 1, with at most 4 decimal places")
+}
+
+fn Reader.optional_max_mod(self, column: Str) -> MaxMod? {
+  cell = @cell(column)
+  if cell.is_empty() { return none }
+  if Factor.read(cell) is some(number) and MaxMod.of(number) is some(most) { return most }
+  fail @problem("{column}: must be from 1 to 99.99, with at most 2 decimal places")
 }

@@ -4,7 +4,7 @@ import unicode
 import ./formula { Fraction }
 import ./losses { Losses }
 import ./money { Cents }
-import ./plans { Plan }
+import ./plans { Band, Plan }
 import ./rating { FrozenPolicy, Rating }
 
 pub fn format(rating: Rating, plan: Plan) -> Text {
@@ -24,8 +24,15 @@ fn heading(rating: Rating, plan: Plan) -> Text {
   """
     Employer {employer}: modification {mod}
     Amounts are in dollars. The split point is {two_places(plan.split_point)}.
-
+    {if plan.is_flat { "" } else { band_line(rating.band) }}
     """
+}
+
+fn band_line(band: Band) -> Text {
+  end = if band.below is some(below) { "to below {two_places(below)}" } else { "and up" }
+  limit = band.terms.loss_limit.map(cents => two_places(cents)) else "none"
+  maximum = band.terms.max_mod.map(most => two_places(most.units)) else "none"
+  "Band: {two_places(band.from)} {end}. Loss limit: {limit}. Maximum mod: {maximum}.\n"
 }
 
 fn policy_section(policy: FrozenPolicy, loss_limit: Cents?) -> Text {
