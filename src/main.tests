@@ -4,7 +4,7 @@ import server/scenarios { CommandResult, run_command, start_command }
 import ./helpers {
   Day, claims_header, look_alike_ids, plan_header, policies_header, valuations_header,
 }
-import ./model { Amount, ModelClaim, ModelPlan, ModelPolicy }
+import ./model { Amount, ModelBand, ModelClaim, ModelPlan, ModelPolicy, TenThousandths }
 import ./money { Cents }
 import ./rows
 
@@ -577,12 +577,42 @@ fn write_book(policies: [ModelPolicy], seed: u8) {
   scenarios.write_file("v.csv", valuations_header + valuation_rows.join("\n"))
 }
 
+fn band_row(band: ModelBand) -> Text {
+  below = band.below.map(cents => "{cents}") else ""
+  limit = band.limit.map(cents => "{cents}") else ""
+  max_mod = band.max_hundredths.map(hundredths => model.dollars(hundredths)) else ""
+  "{band.from},{below},{model.fraction(band.weight)},{band.ballast.cents()},{limit},{max_mod}"
+}
+
+fn run_shuffled(policies: [ModelPolicy], plan: ModelPlan, seed: u8) -> CommandResult {
+  write_book(policies, seed)
+  command = "{files} --split-point {plan.split_point.cents()}"
+  if not plan.is_file {
+    band = plan.bands[0]
+    return run_command(
+      "{command} --ballast {band.ballast.cents()} --weight {model.fraction(band.weight)}"
+    )
+  }
+
+  var band_rows = plan.bands.map(band_row), rng = random.new(seed)
+  rng.shuffle(edit band_rows)
+  write_plan(band_rows.join("\n"))
+  run_command("{command} --plan plan.csv")
+}
+
+data FlatOptions { split_point: Amount, weight: TenThousandths, ballast: Amount }
+
+fn FlatOptions.plan(self) -> ModelPlan {
+  ModelPlan {
+    split_point: @split_point,
+    bands: [ModelBand { weight: @weight, ballast: @ballast }],
+    is_file: false,
+  }
+}
+
 fn compare_with_model(policies: [ModelPolicy], plan: ModelPlan, seeds: (u8, u8)) {
-  amounts = "--split-point {plan.split_point.cents()} --ballast {plan.ballast.cents()}"
-  command = "{files} {amounts} --weight {model.fraction(plan.weight)}"
   with_rows("", "", "", () => {
-    write_book(policies, seeds.0)
-    outcome = run_command(command)
+    outcome = run_shuffled(policies, plan, seeds.0)
     if model.splits_an_employer(policies) {
       expect outcome.exit_code == 1 and outcome.stdout == ""
       expect outcome.stderr.starts_with("mods: p.csv:") and outcome.stderr.contains(" looks like ")
@@ -592,8 +622,7 @@ fn compare_with_model(policies: [ModelPolicy], plan: ModelPlan, seeds: (u8, u8))
     expect CommandResult { ..outcome, stdout: model.without_padding(outcome.stdout) }
       == model.outcome(policies, plan)
 
-    write_book(policies, seeds.1)
-    expect run_command(command) == outcome
+    expect run_shuffled(policies, plan, seeds.1) == outcome
   })
 }
 
@@ -640,10 +669,79 @@ fn with_ids(drafts: [Draft], first_id: Int) -> List<ModelPolicy> {
 test "the worksheets match a plain model, whatever the order of the rows" (
   drafts: List<Draft>,
   first_id: u8,
-  plan: ModelPlan,
+  options: FlatOptions,
   seeds: (u8, u8),
 ) with scenarios {
-  compare_with_model(with_ids(drafts, Int(first_id) % look_alike_ids.size), plan, seeds)
+  compare_with_model(with_ids(drafts, Int(first_id) % look_alike_ids.size), options.plan(), seeds)
+}
+
+// From this one on, the five employers' ids are different enough to be rated.
+const first_distinct_id = 8
+
+// An amount in a plan is often within a cent of one in the book, where a slip would show.
+type Edge = anywhere(Amount) | near(index: u8, offset: Offset)
+type Offset = Int where -1 <= it <= 1
+
+fn Edge.cents(self, in_book: [Int]) -> Int {
+  match self {
+    :anywhere(amount) => amount.cents()
+    :near(_, _) if in_book.is_empty() => 0
+    :near(index, offset) => max(in_book[Int(index) % in_book.size] + offset, 0)
+  }
+}
+
+data TermsDraft {
+  weight: TenThousandths,
+  ballast: Amount,
+  limit: Edge?,
+  max_hundredths: Hundredths?,
+}
+
+type Hundredths = Int where 100 <= it <= 9999
+
+data PlanDraft { split_point: Amount, lowest: TermsDraft, others: List<(Edge, TermsDraft)> }
+
+fn PlanDraft.plan_for(self, policies: [ModelPolicy]) -> ModelPlan {
+  sizes = policies.filter_map(
+    one => Int.of(model.expected_losses(policies.filter(other => other.employer == one.employer)))
+  )
+  values = policies
+    .flat_map(policy => policy.claims)
+    .flat_map(each => each.history.map((_, value) => value.cents()))
+
+  var by_start = Map.of_pairs([(0, @lowest)])
+  for (start, terms) in @others { by_start[start.cents(sizes)] = terms }
+  bands = by_start.map((from, terms) => ModelBand {
+    from,
+    below: by_start.keys().filter(start => start > from).min(),
+    weight: terms.weight,
+    ballast: terms.ballast,
+    limit: terms.limit.map(limit => max(limit.cents(values), @split_point.cents())),
+    max_hundredths: terms.max_hundredths,
+  })
+
+  ModelPlan { split_point: @split_point, bands, is_file: true }
+}
+
+test "under a plan, the worksheets match the model, whatever the order of the bands" (
+  drafts: List<Draft>,
+  plan: PlanDraft,
+  seeds: (u8, u8),
+) with scenarios {
+  policies = with_ids(drafts, first_distinct_id)
+  compare_with_model(policies, plan.plan_for(policies), seeds)
+}
+
+test "a plan of one plain band gives what its options do, apart from the band's line" (
+  drafts: List<Draft>,
+  options: FlatOptions,
+) with scenarios {
+  policies = with_ids(drafts, first_distinct_id)
+  with_rows("", "", "", () => {
+    planned = run_shuffled(policies, ModelPlan { ..options.plan(), is_file: true }, 0)
+    stdout = planned.stdout.replace("Band: 0.00 and up. Loss limit: none. Maximum mod: none.\n", "")
+    expect CommandResult { ..planned, stdout } == run_shuffled(policies, options.plan(), 0)
+  })
 }
 
 fn valued_once(id: Str, value: Amount) -> ModelClaim {
@@ -670,7 +768,7 @@ test "ids that look alike are never mixed up" with scenarios {
   amount = Amount { leading: 20_000 }
   compare_with_model(
     policies,
-    ModelPlan { split_point: amount, weight: 1, ballast: amount },
+    FlatOptions { split_point: amount, weight: 1, ballast: amount }.plan(),
     (0, 1),
   )
 }
@@ -687,7 +785,7 @@ test "the worksheets match the model at every size of amount" with scenarios {
     claims: List.filled_by(3, at => valued_once("c{at}", amount[at])),
   }
 
-  plan = ModelPlan { split_point: amount[1], weight: 1234, ballast: amount[0] }
+  plan = FlatOptions { split_point: amount[1], weight: 1234, ballast: amount[0] }.plan()
   compare_with_model([policy], plan, (0, 1))
 }
 

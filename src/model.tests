@@ -12,7 +12,17 @@ pub data ModelPolicy {
 }
 
 pub data ModelClaim { id: Text, history: Map<Day, Amount> }
-pub data ModelPlan { split_point: Amount, weight: TenThousandths, ballast: Amount }
+pub data ModelPlan { split_point: Amount, bands: List<ModelBand>, is_file: Bool }
+
+pub data ModelBand {
+  from: Int = 0,
+  below: Int? = none,
+  weight: TenThousandths,
+  ballast: Amount,
+  limit: Int? = none,
+  max_hundredths: Int? = none,
+}
+
 pub type TenThousandths = Int where 0 <= it <= 10_000
 
 // Generated numbers are mostly small, so an amount is drawn in parts, to reach every size.
@@ -30,7 +40,7 @@ fn Sums.plus(self, other: Sums) -> Sums {
 fn Sums.total(self) -> i128 { @primary + @excess }
 fn Sums.cells(self) -> Text { "{dollars(@total())} {dollars(@primary)} {dollars(@excess)}" }
 
-fn dollars(cents: i128) -> Text {
+pub fn dollars(cents: i128) -> Text {
   var shown = "{cents}".pad_start(3, '0')
   point = shown.size - 2
   shown.insert(point, ".")
@@ -51,8 +61,8 @@ fn nearest(numerator: i128, denominator: i128) -> i128 {
 
 data Section { lines: List<Text>, actual: Sums, expected: Sums }
 
-fn policy_section(policy: ModelPolicy, split_point: Int) -> Section {
-  var counted = List<Text>(), left_out = List<Text>(), actual = Sums {}
+fn policy_section(policy: ModelPolicy, split_point: Int, limit: Int?) -> Section {
+  var counted = List<Text>(), limited = List<Text>(), left_out = List<Text>(), actual = Sums {}
   for each in policy.claims.sorted_by(each => each.id.bytes) {
     days = Day.all[..Int(policy.day) + 1]
     some(valued_on) = days.last_where(day => each.history.has(day)) else {
@@ -60,7 +70,13 @@ fn policy_section(policy: ModelPolicy, split_point: Int) -> Section {
       continue
     }
 
-    loss = (each.history.get(valued_on) else panic("it was just found")).cents()
+    var loss = (each.history.get(valued_on) else panic("it was just found")).cents()
+    if limit is some(most) and loss > most {
+      if limited.is_empty() { limited.push("Limited to {dollars(most)}:") }
+      limited.push("{each.id}, valued at {dollars(loss)}")
+      loss = most
+    }
+
     over = max(loss - split_point, 0)
     parts = Sums { primary: loss - over, excess: over }
     counted.push("{each.id} {valued_on.text} {parts.cells()}")
@@ -72,6 +88,7 @@ fn policy_section(policy: ModelPolicy, split_point: Int) -> Section {
   lines.push("{if counted.is_empty() { "" } else { "Claim Valued on " }}Loss Primary Excess")
   lines.append(counted)
   lines.append(["Actual {actual.cells()}", "Expected {expected.cells()}"])
+  lines.append(limited)
   if not left_out.is_empty() {
     lines.push("Left out, with no valuation by {policy.day.text}:")
   }
@@ -81,7 +98,27 @@ fn policy_section(policy: ModelPolicy, split_point: Int) -> Section {
 
 data Unratable { reason: Text }
 
-fn worksheet(employer: Str, sections: [Section], plan: ModelPlan) -> Text {
+pub fn expected_losses(policies: [ModelPolicy]) -> i128 {
+  policies.sum(policy => i128(policy.primary.cents()) + policy.excess.cents())
+}
+
+fn band_line(band: ModelBand) -> Text {
+  shown =
+    [band.limit, band.max_hundredths].map(cell => if cell is some(n) { dollars(n) } else { "none" })
+  range = match band.below {
+    some(below) => "{dollars(band.from)} to below {dollars(below)}"
+    none => "{dollars(band.from)} and up"
+  }
+
+  "Band: {range}. Loss limit: {shown[0]}. Maximum mod: {shown[1]}."
+}
+
+fn worksheet(employer: Str, policies: [ModelPolicy], plan: ModelPlan) -> Text {
+  size = expected_losses(policies)
+  [band] = plan.bands.filter(
+    band => band.from <= size and (band.below is none or size < (band.below else 0))
+  ) else panic("the test's bands cover every amount once")
+  sections = policies.map(policy => policy_section(policy, plan.split_point.cents(), band.limit))
   var actual = Sums {}, expected = Sums {}
   for section in sections {
     actual = actual.plus(section.actual)
@@ -92,19 +129,27 @@ fn worksheet(employer: Str, sections: [Section], plan: ModelPlan) -> Text {
     fail Unratable { reason: "its losses are too large to add up" }
   }
 
-  ballast = plan.ballast.cents()
+  ballast = band.ballast.cents()
   if expected.total() + ballast == 0 {
     fail Unratable { reason: "its expected losses and the ballast are both zero" }
   }
 
-  rest = 10_000 - plan.weight
-  weighted = nearest(actual.excess * plan.weight + expected.excess * rest, 10_000)
-  own_share = "{fraction(plan.weight)} x {dollars(actual.excess)}"
+  rest = 10_000 - band.weight
+  weighted = nearest(actual.excess * band.weight + expected.excess * rest, 10_000)
+  own_share = "{fraction(band.weight)} x {dollars(actual.excess)}"
   expected_share = "{fraction(rest)} x {dollars(expected.excess)}"
-  mod = dollars(nearest(100 * (actual.primary + weighted + ballast), expected.total() + ballast))
+  ratio = nearest(100 * (actual.primary + weighted + ballast), expected.total() + ballast)
+  var mod = dollars(ratio), last_rows = "Modification {mod} adjusted actual / adjusted expected"
+  if band.max_hundredths is some(most) and ratio > most {
+    mod = dollars(most)
+    last_rows = last_rows.replace("Modification", "Before maximum")
+      + "\nModification {mod} the band's maximum"
+  }
+
+  third_line = if plan.is_file { "\n{band_line(band)}" } else { "" }
   """
     Employer {employer}: modification {mod}
-    Amounts are in dollars. The split point is {dollars(plan.split_point.cents())}.
+    Amounts are in dollars. The split point is {dollars(plan.split_point.cents())}.{third_line}
 
     {sections.map(section => section.lines.join("\n")).join("\n\n")}
 
@@ -119,7 +164,7 @@ fn worksheet(employer: Str, sections: [Section], plan: ModelPlan) -> Text {
     Ballast {dollars(ballast)}
     Adjusted actual {dollars(actual.primary + weighted + ballast)} the sum of those three
     Adjusted expected {dollars(expected.total() + ballast)} expected loss + ballast
-    Modification {mod} adjusted actual / adjusted expected
+    {last_rows}
 
     """
 }
@@ -145,10 +190,8 @@ pub fn outcome(policies: [ModelPolicy], plan: ModelPlan) -> CommandResult {
   for policy in policies { employers.push_unique(policy.employer) }
   for employer in employers.sorted_by(id => id.bytes) {
     own = policies.filter(policy => policy.employer == employer)
-    sections = own
-      .sorted_by(policy => (Int(policy.day), policy.id.bytes))
-      .map(policy => policy_section(policy, plan.split_point.cents()))
-    sheet = worksheet(employer, sections, plan) catch e {
+    in_order = own.sorted_by(policy => (Int(policy.day), policy.id.bytes))
+    sheet = worksheet(employer, in_order, plan) catch e {
       stderr = "mods: employer {employer} can't be rated: {e.reason}\n"
       return CommandResult { exit_code: 1, stderr }
     }
