@@ -15,6 +15,7 @@ pub proof fn raising_claims_never_lowers_the_mod(earlier: Rating, later: Rating,
 
   claim earlier.modification.hundredths <= later.modification.hundredths
 
+  losses_never_change_the_band(earlier, later, plan)
   prove every at, policy in earlier.policies { is_no_smaller(policy, later.policies[at]) } by {
     raised_claims_add_up_to_more(
       policy,
@@ -45,6 +46,7 @@ pub proof fn adding_a_claim_never_lowers_the_mod(
 
   claim earlier.modification.hundredths <= later.modification.hundredths
 
+  losses_never_change_the_band(earlier, later, plan)
   prove every at, policy in earlier.policies { is_no_smaller(policy, later.policies[at]) } by {
     totals_by_claim(policy, plan.split_point, earlier.band.terms.loss_limit)
     totals_by_claim(later.policies[at], plan.split_point, later.band.terms.loss_limit)
@@ -59,6 +61,15 @@ spec fn are_comparable(earlier: Rating, later: Rating, plan: Plan) -> Bool {
     and adds_up(later, plan)
     and earlier.policies.size == later.policies.size
     and every at, policy in earlier.policies { policy.expected == later.policies[at].expected }
+}
+
+proof fn losses_never_change_the_band(earlier: Rating, later: Rating, plan: Plan) {
+  require are_comparable(earlier, later, plan)
+  claim earlier.expected == later.expected and earlier.band == later.band
+
+  prove earlier.expected == later.expected
+
+  plans.only_one_band_covers(plan, earlier.expected.total, earlier.band, later.band)
 }
 
 spec fn are_raised(earlier: [FrozenClaim], later: [FrozenClaim]) -> Bool {
@@ -119,11 +130,11 @@ proof fn larger_policies_never_lower_the_mod(earlier: Rating, later: Rating, pla
   require every at, policy in earlier.policies { is_no_smaller(policy, later.policies[at]) }
   claim earlier.modification.hundredths <= later.modification.hundredths
 
+  losses_never_change_the_band(earlier, later, plan)
   larger_items_add_up_to_more(
     earlier.policies.map(policy => policy.actual),
     later.policies.map(policy => policy.actual),
   )
-  prove earlier.expected == later.expected
 
   formula.the_formula_keeps_order(
     earlier.actual, earlier.modification, later.actual, later.modification, earlier.expected,

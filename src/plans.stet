@@ -50,7 +50,23 @@ pub fn Plan.read(text: Str, split_point: Cents) -> Plan {
 
   var bands = List<Band>()
   var reader = rows.Reader(:plan, text)
-  while reader.next() { bands.push(read_band(reader, split_point)) }
+  while reader.next() {
+    invariant BandRow.read.calls.size + reader.rows_left() == rows.row_count(text)
+    invariant bands.size == BandRow.read.calls.size
+    invariant every at, call in BandRow.read.calls {
+      call.result is some(row) and is_band_row(bands[at], row)
+    }
+
+    invariant every band in bands {
+      if band.terms.loss_limit is some(limit) { limit >= split_point }
+    }
+
+    bands.push(read_band(reader, split_point))
+  }
+
+  prove every BandRow.read(_) returned row {
+    any band in bands { is_band_row(band, row) }
+  }
 
   Plan.of_bands(split_point, bands) catch flaw {
     message = match flaw {
@@ -64,6 +80,12 @@ pub fn Plan.read(text: Str, split_point: Cents) -> Plan {
 }
 
 fn read_band(reader: rows.Reader, split_point: Cents) -> Band {
+  claim if succeeds {
+    BandRow.read.calls.size == 1 and last BandRow.read(_) returned row and is_band_row(result, row)
+  }
+
+  claim if succeeds and result.terms.loss_limit is some(limit) { limit >= split_point }
+
   row = BandRow.read(reader)
   if row.below_cents is some(below) and below <= row.from_cents {
     fail reader.problem("below_cents: must be above from_cents")
@@ -114,7 +136,17 @@ fn Plan.of_bands(split_point: Cents, bands: [Band]) -> Plan {
 
   sorted = bands.sorted_by(band => band.from)
   var uncovered_from: Cents? = 0
-  for band in sorted {
+  for at, band in sorted {
+    invariant uncovered_from == if at == 0 { 0 } else { sorted[at - 1].below }
+    invariant at == 0 or sorted[0].from == 0
+    invariant every done in 1..at { sorted[done - 1].below == sorted[done].from }
+
+    // The bands so far cover each amount below that one once, and no others.
+    invariant every amount: Cents {
+      cover_count(sorted[..at], amount)
+        == if uncovered_from is some(end) and amount >= end { 0 } else { 1 }
+    }
+
     start = uncovered_from else fail Flaw.overlap(band.from)
     if band.from < start { fail Flaw.overlap(band.from) }
     if band.from > start { fail Flaw.gap(start) }
@@ -127,6 +159,17 @@ fn Plan.of_bands(split_point: Cents, bands: [Band]) -> Plan {
 
 pub fn Plan.band_for(self, expected: Cents) -> Band {
   claim @bands.has(result) and result.covers(expected)
+  claim every band in @bands {
+    if band.covers(expected) { band == result }
+  }
 
   @bands[@bands.partition_point(band => band.from <= expected) - 1]
+}
+
+pub proof fn only_one_band_covers(plan: Plan, amount: Cents, one: Band, other: Band) {
+  require plan.bands.has(one), one.covers(amount)
+  require plan.bands.has(other), other.covers(amount)
+  claim one == other
+
+  prove one == plan.band_for(amount)
 }
