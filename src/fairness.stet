@@ -46,6 +46,7 @@ pub proof fn adding_a_claim_never_lowers_the_mod(
 
   claim earlier.modification.hundredths <= later.modification.hundredths
 
+  // Both ratings have the same limit, so the other claims count for what they did.
   losses_never_change_the_band(earlier, later, plan)
   prove every at, policy in earlier.policies { is_no_smaller(policy, later.policies[at]) } by {
     totals_by_claim(policy, plan.split_point, earlier.band.terms.loss_limit)

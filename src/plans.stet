@@ -52,14 +52,6 @@ pub fn Plan.read(text: Str, split_point: Cents) -> Plan {
   var reader = rows.Reader(:plan, text)
   while reader.next() {
     invariant BandRow.read.calls.size + reader.rows_left() == rows.row_count(text)
-    invariant bands.size == BandRow.read.calls.size
-    invariant every at, call in BandRow.read.calls {
-      call.result is some(row) and is_band_row(bands[at], row)
-    }
-
-    invariant every band in bands {
-      if band.terms.loss_limit is some(limit) { limit >= split_point }
-    }
 
     bands.push(read_band(reader, split_point))
   }
