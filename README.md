@@ -48,15 +48,54 @@ no worksheets. It exits with 2 for a wrong option or a file that can't be read, 
 was lost, or 141 if its reader closed the pipe. Everything is held in memory: 3 million claims with 15
 million valuations took about 40 seconds, and the largest process used 3.5 GB.
 
+## Rating from a plan
+A bureau's plan sets the weight and ballast by an employer's size, limits what one claim can count for,
+and caps the mod. Give it in place of `--weight` and `--ballast`:
+
+    tmp/main example/policies.csv example/claims.csv example/valuations.csv \
+      --split-point 1850000 --plan example/plan.csv
+
+That prints [example/plan_worksheets.txt](example/plan_worksheets.txt). The plan is read like the other
+files. Each row is a band, in any order, as in [example/plan.csv](example/plan.csv):
+
+    from_cents,below_cents,weight,ballast_cents,loss_limit_cents,max_mod
+    0,5000000,0.05,2500000,4000000,1.4
+    5000000,25000000,0.2,3000000,5000000,1.50
+    25000000,,0.45,9000000,,
+
+| Column | Meaning |
+|-|-|
+| `from_cents` | The least expected losses in the band |
+| `below_cents` | Where the next band starts, or empty for the top band |
+| `weight`, `ballast_cents` | Written as the options are |
+| `loss_limit_cents` | The most that one claim counts for, or empty for no limit. It can't be below the split point. |
+| `max_mod` | From 1 to 99.99, with up to two decimal places, or empty for no maximum |
+
+All six columns have to be there, and the bands have to cover every amount from 0 up exactly once. A
+gap, an overlap, a missing top band or a bad cell refuses the run, even if no employer is affected.
+
+- An employer's band goes by its expected losses, primary plus excess, over all its policies. Acme
+  Tools expects exactly 50,000.00, so it's in the second band. A worksheet's heading shows the band.
+- A claim's loss is its frozen value or the band's limit, whichever is smaller, and that loss is split
+  and added up. Acme's C-101 counts for 50,000.00, and is listed under its policy with its value of
+  60,000.00. Expected losses aren't limited, and `--values-total` adds the values as written.
+- If the rounded mod is above the band's maximum, the mod is that maximum. The calculation then also
+  shows what it was before.
+
 ## What's proved
 The proofs hold for every run that prints its worksheets. Apart from counting a file's rows, they start
 at the rows and options as they were parsed. They stop at the Rust store, and at the layout of a
 worksheet.
 
-**Reading the files** (src/rows.stet, src/book.stet)
+**Reading the files** (src/rows.stet, src/book.stet, src/plans.stet)
 - As many rows are read from a file as it has rows with data below its header.
 - If a control total is given, the amounts that were read from that file add up to exactly that total
   before any worksheet is printed.
+
+**The plan** (src/plans.stet)
+- Its bands are its file's rows, and none has a limit below the split point.
+- It's used only if its bands cover every amount from 0 up exactly once. The check for that never
+  refuses bands that do.
 
 **Joining the files** (src/book.stet)
 - Each policy appears once, under the employer that its row names, with that row's date and expected
@@ -69,25 +108,29 @@ worksheet.
 - The store is loaded once, with every valuation just as it was read.
 
 **Rating an employer** (src/rating.stet, src/losses.stet, src/formula.stet)
-- Each of a policy's claims appears once. It counts at the value that the store gave for that
-  policy's date, and is left out only if the store gave none.
+- It's rated under the one band that covers the sum of its policies' expected losses. Without a plan,
+  that's one band for everyone, with the options' weight and ballast and no limit or maximum.
+- Each of a policy's claims appears once, and is left out only if the store gave no value for that
+  policy's date. Its loss is the smaller of that value and the band's limit, so none counts for more.
 - A loss's primary part is the smaller of the loss and the split point, and primary plus excess is
   the loss.
-- The totals are the exact sums of those losses, and the mod follows from them by the formula above.
+- The totals are the exact sums of those losses, and the mod follows from them by the formula above,
+  with the band's weight and ballast. It's lowered to the band's maximum, and is never above that.
 - If neither total, primary or excess, is above its expected amount, as with no losses, the mod is at
   most 1.00. If neither is below, it's at least 1.00.
-- An employer is refused only if a sum reaches 2^63 cents, or its expected losses and the ballast are
-  both zero. That the sum is one of its own totals is only tested.
+- An employer is refused only if a sum reaches 2^63 cents, or its expected losses and its band's
+  ballast are both zero. That the sum is one of its own totals is only tested.
 
 **Larger losses** (src/fairness.stet)
-- With the same options and expected losses, raising the values that claims count at never lowers
+- Under any one plan, and with the same expected losses, raising claims' frozen values never lowers
   their employer's mod, and nor does adding a claim.
 
 **The command** (src/main.stet)
-- Every employer is rated with the split point, weight and ballast that were given. The output is one
-  worksheet for each, laid out from that employer's rating, with only a divider between them.
-- Data is refused only if reading and joining the files, or rating an employer, refused it. That run
-  prints no worksheets, and doesn't exit with 0.
+- Every employer is rated with the split point that was given, and with the plan that was read or else
+  the weight and ballast that were given. The output is one worksheet for each, laid out from that
+  employer's rating, with only a divider between them.
+- Data is refused only if reading the plan, reading and joining the other files, or rating an employer
+  refused it. That run prints no worksheets, and doesn't exit with 0.
 
 ## What's checked as it runs
 Every answer from the Rust store is checked to be for the claim that was asked about, and dated on or
@@ -100,9 +143,12 @@ with no worksheets.
 - Parsing the options and the files' cells, and that blank rows and unused columns change nothing.
 - That valid files are accepted, that totals which match change nothing, and each refusal's message
   and exit code.
-- That a worksheet shows its rating's claims and figures correctly.
+- That a worksheet shows its rating's band, claims and figures correctly.
+- That a plan of one band, with no limit or maximum, gives the same worksheets as its weight and
+  ballast do as options, apart from the band's line.
 - That worksheets, policies and claims are sorted, and that the order of rows makes no difference.
 
 The whole command is compared with a plain model (src/model.tests) on generated, shuffled files. That
 covers every line of the output apart from its padding, amounts of up to 17 digits, weights with four
-places, and ids that nearly look the same. The scripts in test/ run the built program on large files.
+places, ids that nearly look the same, and plans whose bands and limits are within a cent of the book's
+own amounts. The scripts in test/ run the built program on large files.

@@ -25,3 +25,20 @@ awk -v employers="$employers" 'BEGIN {
 test "$(grep -c '^Employer .*: modification 1\.30$' out)" = "$employers"
 test "$(grep -c ' 2023-07-01 *3,000\.00 *2,000\.00 *1,000\.00$' out)" = "$((employers * 9))"
 test "$(grep -c '^    C[0-9]*-0$' out)" = "$employers"
+
+# It's rated again under a plan of 200,001 bands, top band first. Only the employers' own has a limit.
+awk 'BEGIN {
+  print "from_cents,below_cents,weight,ballast_cents,loss_limit_cents,max_mod"
+  print "4000000,,1,0,,"
+  for (from = 3999980; from >= 0; from -= 20) {
+    printf "%d,%d,%s\n", from, from + 20, (from == 2000000 ? "0.5,500000,250000,1.2" : "1,0,,")
+  }
+}' > plan.csv
+
+"$PROGRAM" p.csv c.csv v.csv --split-point 200000 --plan plan.csv \
+  --values-total "$((employers * 15000000))" > out
+
+# Those claims now count at 2,500 dollars, which gives (18,000 + 7,250 + 5,000) / (20,000 + 5,000).
+test "$(grep -c '^  Before maximum  *1\.21 ' out)" = "$employers"
+test "$(grep -c '^Employer .*: modification 1\.20$' out)" = "$employers"
+test "$(grep -c '^    C[0-9]*-[1-9], valued at 3,000\.00$' out)" = "$((employers * 9))"

@@ -1,5 +1,5 @@
 #!/bin/sh
-# Runs the built program, $PROGRAM, on the README's example. It starts in an empty folder.
+# Runs the built program, $PROGRAM, on the README's examples. It starts in an empty folder.
 set -eu
 example=$(dirname "$0")/../example
 
@@ -10,6 +10,10 @@ rate() {
 
 rate "$example/valuations.csv" > out
 diff "$example/worksheets.txt" out
+
+"$PROGRAM" "$example/policies.csv" "$example/claims.csv" "$example/valuations.csv" \
+  --split-point 1850000 --plan "$example/plan.csv" > out
+diff "$example/plan_worksheets.txt" out
 
 # A valuation after the policy's date changes nothing.
 { cat "$example/valuations.csv"; echo C-101,2025-07-02,1; } > later.csv
