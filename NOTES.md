@@ -1,18 +1,22 @@
 # Notes
 
 ## Open questions
-None.
+- Which row says whether a claim is medical-only, if its rows differ? That isn't specified. The program
+  goes by the valuation that gives the claim its frozen value, so nothing that's learned after the
+  policy's valuation date changes a mod. Two rows for one claim and day that disagree are refused.
 
 ## Rules that must always hold
 1. A claim's value is its last valuation on or before its policy's valuation date, never a later one.
-   Its loss is that value, or its band's limit if that's smaller.
+   So is its mark as medical-only. Its loss is that value, reduced to the share if it's medical-only,
+   or its band's limit if that's smaller.
 2. No claim goes missing or counts twice. One with no valuation by that date is left out and listed.
 3. A loss's primary part is the smaller of the loss and the split point, and primary plus excess is
    the loss, to the cent.
 4. The same query against the same history gives the same values, whatever the order of the rows.
 5. An employer's mod comes from exactly the losses on its worksheet.
 6. Under any plan, larger losses never earn a lower mod, whether a claim is raised or one is added.
-   An employer with no losses never gets a mod above 1.00.
+   A claim that becomes medical-only as it's raised may be a smaller loss. An employer with no losses
+   never gets a mod above 1.00.
 7. No employer, policy or claim is there twice under ids that differ only in what can't be seen.
 8. A run that's given a control total prints worksheets only if that file's rows add up to exactly
    that total.
@@ -24,29 +28,35 @@ None.
     more than that band's limit, and no mod is above its maximum.
 13. A plan of one band, with no limit or maximum, gives the same worksheets as its weight and ballast
     do as options, apart from the band's line.
+14. A medical-only claim never counts for more than it would without `--medical-share`, and every other
+    claim counts for the same.
+15. A share of 1 gives the same worksheets as no share does, apart from the lists of medical-only claims.
 
 ## Other rules
-- The mod follows the formula in README.md. Only a plan's band caps a loss or the mod, and there's no
-  discount for medical-only claims.
-- A run has one split point. Without a plan, it also has one weight and one ballast.
+- The mod follows the formula in README.md. Only a plan's band caps a loss or the mod.
+- A run has one split point, and at most one medical share. Without a plan, it also has one weight and
+  one ballast.
 - A plan is checked whole, even if there are no employers, and before the other files' rows. A file
   that can't be read is reported before either.
 - A band that's listed twice is an overlap, even if its rows are the same.
 - A plan's cell is empty if it has only spaces or tabs. One with another kind of space is refused, and
   so is a word such as `none`.
-- A weight or a maximum goes by its value, so `1.500` and `15e-1` are both 1.5. One that would need
-  rounding is refused.
-- A claim that's valued above its band's limit is listed with its value, and one at the limit isn't.
-  The mod before the maximum is shown only if the maximum lowers it.
+- A weight, a share or a maximum goes by its value, so `1.500` and `15e-1` are both 1.5. One that would
+  need rounding is refused.
+- A claim that's above its band's limit, after any share, is listed with its whole value, and one at the
+  limit isn't. The mod before the maximum is shown only if the maximum lowers it.
+- A medical-only claim is listed as one even if it's valued at zero or the share is 1, but not if it's
+  left out.
 - A policy has one valuation date in a run, and every policy in the file counts toward its
   employer's mod.
 - The store lasts one run, and saves nothing. The analyst's files are the record.
 - A policy or a claim that's listed twice is refused. A claim's id is unique across all policies.
 - A claim whose policy isn't listed is refused, and so is a valuation whose claim isn't.
 - A valuation that's repeated exactly counts once. Two values for one claim and day are refused,
-  even if the day is after the policy's valuation date.
+  even if the day is after the policy's valuation date. With `--medical-share`, so are a `yes` and a `no`.
 - A claim valued at zero counts, and isn't listed as left out. A negative amount is refused, and so is
-  an amount or an employer's total of 2^63 cents or more. That total is of the losses as limited.
+  an amount or an employer's total of 2^63 cents or more. That total is of the losses as reduced and
+  limited.
 - A file's sum of 2^63 cents or more matches no control total, and is fine without one.
 - An employer with no expected losses can't be rated if its ballast is zero, and the run is refused.
 - A date may be followed by `T00:00:00` or ` 00:00:00`, or by a zone such as `Z` or `-05:00`, and
