@@ -9,6 +9,7 @@ use stet::{Conflict, TimeDate, Valuation};
 struct Entry {
     valued_on: TimeDate,
     value: i64,
+    is_medical_only: bool,
     /// Where it was in the list that was loaded, for reporting a conflict.
     position: usize,
 }
@@ -26,15 +27,16 @@ impl Store {
     fn value_as_of(&self, claim_id: &str, date: &TimeDate) -> Option<Valuation> {
         let history = self.histories.get(claim_id)?;
         let known_by_then = history.partition_point(|entry| entry.valued_on <= *date);
-        let &Entry { valued_on, value, .. } = history[..known_by_then].last()?;
-        Some(Valuation { claim_id: claim_id.to_owned(), valued_on, value })
+        let &Entry { valued_on, value, is_medical_only, .. } = history[..known_by_then].last()?;
+        Some(Valuation { claim_id: claim_id.to_owned(), valued_on, value, is_medical_only })
     }
 }
 
 pub fn load(valuations: &[Valuation]) -> Result<Store, Box<dyn Error>> {
     let mut histories: HashMap<String, Vec<Entry>> = HashMap::new();
     for (position, valuation) in valuations.iter().enumerate() {
-        let entry = Entry { valued_on: valuation.valued_on, value: valuation.value, position };
+        let &Valuation { valued_on, value, is_medical_only, .. } = valuation;
+        let entry = Entry { valued_on, value, is_medical_only, position };
         histories.entry(valuation.claim_id.clone()).or_default().push(entry);
     }
 
@@ -53,7 +55,9 @@ pub fn load(valuations: &[Valuation]) -> Result<Store, Box<dyn Error>> {
 /// Finds, for each day of a sorted history, the first entry that contradicts that day's first.
 fn conflicts_in(history: &[Entry]) -> impl Iterator<Item = Conflict> {
     history.chunk_by(|a, b| a.valued_on == b.valued_on).filter_map(|day| {
-        let other = day.iter().find(|entry| entry.value != day[0].value)?;
+        let other = day.iter().find(|entry| {
+            entry.value != day[0].value || entry.is_medical_only != day[0].is_medical_only
+        })?;
         Some(Conflict { first: day[0].position, second: other.position })
     })
 }

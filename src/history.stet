@@ -2,11 +2,12 @@
 import time { Date }
 import ./money { Cents }
 
-// What a claim was worth from a date on: its whole value, and not a change to an earlier one.
-pub data Valuation { claim_id: Text, valued_on: Date, value: Cents }
+// What a claim was worth from a date on: its whole value, and not a change to an earlier one. The
+// mark is dated too, since a medical-only claim may go on to cost work time.
+pub data Valuation { claim_id: Text, valued_on: Date, value: Cents, is_medical_only: Bool = false }
 
-// Two valuations give one claim different values on one day. These are their positions in the list
-// that was loaded.
+// Two valuations give one claim different values or marks on one day. These are their positions in
+// the list that was loaded.
 pub data Conflict { first: Size, second: Size }
 
 // It can't be changed once it's loaded, so a query always gets the same answer.

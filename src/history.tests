@@ -45,6 +45,18 @@ test "an exact repeat is accepted, and the earliest conflict is reported" {
   ]) fails Conflict { first: 1, second: 3 }
 }
 
+test "a claim's mark is that of its last valuation by the date, and a day has only one" {
+  medical = Valuation { ..valued("a", "2025-03-01", 500), is_medical_only: true }
+  lost_time = valued("a", "2026-01-01", 500)
+  store = Histories.load([lost_time, medical, medical])
+  expect store.values_as_of(["a"], date("2025-12-31"))[0] == medical
+  expect store.values_as_of(["a"], date("2026-01-01"))[0] == lost_time
+  expect Histories.load([medical, valued("a", "2025-03-01", 500)]) fails Conflict {
+    first: 0,
+    second: 1,
+  }
+}
+
 test "a claim never gets the value of one whose id looks like its own" {
   day = "2026-01-01"
   ids = look_alike_ids + ["a\u{a0}a", "e\u{301}"]
@@ -80,15 +92,18 @@ test "a long history gives the right value on every day" {
 type ClaimName = a | b | c
 
 fn contradicts(one: Valuation, other: Valuation) -> Bool {
-  one.claim_id == other.claim_id and one.valued_on == other.valued_on and one.value != other.value
+  one.claim_id == other.claim_id and one.valued_on == other.valued_on and one != other
 }
 
-fn valuations_of(rows: [(ClaimName, Day, Cents)]) -> List<Valuation> {
-  rows.map(((name, day, value)) => valued(name.name, day.text, value))
+fn valuations_of(rows: [(ClaimName, Day, Cents, Bool)]) -> List<Valuation> {
+  rows.map(((name, day, value, is_medical_only)) => Valuation {
+    ..valued(name.name, day.text, value),
+    is_medical_only,
+  })
 }
 
 test "every query matches a plain search, again and in any order of loading" (
-  rows: List<(ClaimName, Day, Cents)>,
+  rows: List<(ClaimName, Day, Cents, Bool)>,
 ) {
   var valuations = List<Valuation>()
   for valuation in valuations_of(rows) {
@@ -111,7 +126,7 @@ test "every query matches a plain search, again and in any order of loading" (
 }
 
 test "a load fails only at the first row that contradicts an earlier one" (
-  rows: List<(ClaimName, Day, Cents)>,
+  rows: List<(ClaimName, Day, Cents, Bool)>,
 ) {
   valuations = valuations_of(rows)
   var expected: Conflict? = none
