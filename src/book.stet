@@ -23,6 +23,7 @@ pub fn Book.read(
   claims: Str,
   valuations: Str,
   totals: ControlTotals = ControlTotals {},
+  with_medical_only: Bool = false,
 ) -> Book {
   // As many rows are read from each file as it has rows with data.
   claim if succeeds {
@@ -74,7 +75,7 @@ pub fn Book.read(
 
   // No valuation is for a claim that the book lacks.
   claim if succeeds {
-    every ValuationRow.read(_) returned row { claim_count(result.employers, row.claim_id) == 1 }
+    every ValuationRow.read(_, _) returned row { claim_count(result.employers, row.claim_id) == 1 }
   }
 
   // No employer is split in two, or is there without a policy.
@@ -119,7 +120,7 @@ pub fn Book.read(
     claim_lines.map((id, line) => Mention { id, line }),
     appearance,
   )
-  store = load_store(valuations, claim_lines, totals.values)
+  store = load_store(valuations, claim_lines, totals.values, with_medical_only)
   employers = group_by_employer(listed)
 
   // Every employer's id is one of those that were compared.
@@ -179,6 +180,7 @@ spec fn are_valuation_rows(valuations: [Valuation]) -> Bool {
       and valuations[at].claim_id == row.claim_id
       and valuations[at].valued_on == row.date
       and valuations[at].value == row.value_cents.cents
+      and valuations[at].is_medical_only == row.medical_only
   }
 }
 
@@ -338,20 +340,26 @@ fn refuse_look_alikes(source: Source, noun: Str, mentions: [Mention], key: fn(St
   }
 }
 
-fn load_store(text: Str, claim_lines: Map<Text, Int>, control_total: Cents?) -> Store {
+fn load_store(
+  text: Str,
+  claim_lines: Map<Text, Int>,
+  control_total: Cents?,
+  with_medical_only: Bool,
+) -> Store {
   claim if succeeds { ValuationRow.read.calls.size == rows.row_count(text) }
   claim if succeeds and control_total is some(total) { values_sum() == total }
   claim if succeeds {
-    every ValuationRow.read(_) returned row { claim_lines.has(row.claim_id) }
+    every ValuationRow.read(_, _) returned row { claim_lines.has(row.claim_id) }
   }
 
   var valuations = List<Valuation>(), lines = List<Int>(), sum: i128 = 0
-  var reader = rows.Reader(:valuations, text)
+  extra_columns: List<Text> = if with_medical_only { ["medical_only"] } else { [] }
+  var reader = rows.Reader(:valuations, text, extra_columns)
   while reader.next() {
     invariant ValuationRow.read.calls.size + reader.rows_left() == rows.row_count(text)
     invariant sum == values_sum()
 
-    row = ValuationRow.read(reader)
+    row = ValuationRow.read(reader, with_medical_only)
     if not claim_lines.has(row.claim_id) {
       fail reader.problem("claim {row.claim_id} isn't in the claims file")
     }
@@ -360,6 +368,7 @@ fn load_store(text: Str, claim_lines: Map<Text, Int>, control_total: Cents?) -> 
       claim_id: row.claim_id,
       valued_on: row.date,
       value: row.value_cents.cents,
+      is_medical_only: row.medical_only,
     })
 
     lines.push(reader.line())
@@ -370,10 +379,11 @@ fn load_store(text: Str, claim_lines: Map<Text, Int>, control_total: Cents?) -> 
   Histories.load(valuations) catch conflict {
     later = valuations[conflict.second]
     earlier_line = lines[conflict.first]
+    what = if later.value != valuations[conflict.first].value { "value" } else { "medical_only" }
     fail Problem(
       :valuations,
       lines[conflict.second],
-      "claim {later.claim_id} has a different value for {later.valued_on} on line {earlier_line}",
+      "claim {later.claim_id} has a different {what} for {later.valued_on} on line {earlier_line}",
     )
   }
 }

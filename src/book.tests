@@ -1,4 +1,4 @@
-import ./helpers { claims_header, date, policies_header, valuations_header }
+import ./helpers { claims_header, date, marked_header, policies_header, valuations_header }
 
 const one_policy = "p,acme,2026-07-01,1,2\n"
 
@@ -62,6 +62,62 @@ test "two values for one day are refused, with both lines" {
     line: 6,
     message: "claim a has a different value for 2026-01-01 on line 3",
   }
+}
+
+fn marked_book(valuations: Str, with_medical_only: Bool = true) -> Book {
+  Book.read(
+    policies_header + one_policy,
+    "{claims_header}a,p\n",
+    valuations,
+    with_medical_only: with_medical_only,
+  )
+}
+
+fn is_marked(book: Book) -> Bool? {
+  book.store.values_as_of(["a"], date("2026-07-01"))[0]?.is_medical_only
+}
+
+test "medical_only is yes or no, in any capitals" {
+  (cell, mark) =
+    each(("yes", true), ("YES", true), (" yEs\t", true), ("no", false), ("\"No\"", false))
+  expect is_marked(marked_book("{marked_header}a,2026-01-01,5,{cell}\n")) == mark
+}
+
+test "any other cell is refused with its line, even on a late row, if the column is used" {
+  cell = each("", " ", "y", "n", "1", "true", "yes.", "not", "ye\u{17f}", "no\u{a0}")
+  text = "{marked_header}a,2026-01-01,5,yes\n\na,2026-07-02,5,{cell}\n"
+  expect marked_book(text) fails Problem {
+    source: :valuations,
+    line: 4,
+    message: "medical_only: must be yes or no",
+  }
+
+  expect is_marked(marked_book(text, with_medical_only: false)) == false
+}
+
+test "medical_only has to be on exactly one column if it's used, even with no rows" {
+  expect marked_book(valuations_header) fails Problem {
+    source: :valuations,
+    line: 1,
+    message: "there's no column named medical_only",
+  }
+
+  twice = "Medical_Only,{marked_header}"
+  expect marked_book(twice) fails Problem { line: 1, message: "two columns have the same name", .. }
+  expect is_marked(marked_book(twice, with_medical_only: false)) is none
+}
+
+test "a yes and a no for one day are refused, with both lines, if the column is used" {
+  (first, second) = each(("yes", "no"), ("no", "yes"))
+  rows_of_day = [first, first, second].map(mark => "a,2026-07-02,5,{mark}\n")
+  text = marked_header + rows_of_day.join("")
+  expect marked_book(text) fails Problem {
+    source: :valuations,
+    line: 4,
+    message: "claim a has a different medical_only for 2026-07-02 on line 2",
+  }
+
+  _ = marked_book(text, with_medical_only: false)
 }
 
 test "expected losses that don't fit are refused" {

@@ -147,12 +147,12 @@ fn run(options: Options) {
   // The worksheets are for the book that was read, with the options just as they were given.
   claim before worksheets_for(used_book, used_plan) {
     is_plan_of(used_plan, options)
-      and any Book.read(_, _, _, _) returned whole { identical(used_book, whole) }
+      and any Book.read(_, _, _, _, _) returned whole { identical(used_book, whole) }
   }
 
   claim before rating.rate(_, store, used_plan) {
     is_plan_of(used_plan, options)
-      and any Book.read(_, _, _, _) returned whole { identical(store, whole.store) }
+      and any Book.read(_, _, _, _, _) returned whole { identical(store, whole.store) }
   }
 
   // No worksheet is printed unless each file adds up to the total that was given for it.

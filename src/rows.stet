@@ -6,7 +6,7 @@ import ./formula { Factor, Fraction, MaxMod, Weight }
 import ./money { Cents, WrittenCents }
 import ./spelling { is_visible }
 
-// A file, with the columns that it needs.
+// A file, with the columns that it always needs.
 pub table Source | columns: [Str] {
   policies       | ["policy", "employer", "valuation_date", "expected_primary_cents", "expected_excess_cents"]
   claims         | ["claim", "policy"]
@@ -34,7 +34,13 @@ pub data PolicyRow {
 }
 
 pub data ClaimRow { claim_id: Id, policy: Id }
-pub data ValuationRow { claim_id: Id, date: Date, value_cents: WrittenCents }
+
+pub data ValuationRow {
+  claim_id: Id,
+  date: Date,
+  value_cents: WrittenCents,
+  medical_only: Bool = false,
+}
 
 pub data BandRow {
   from_cents: Cents,
@@ -59,11 +65,12 @@ pub fn ClaimRow.read(reader: Reader) -> ClaimRow {
   ClaimRow { claim_id: reader.id("claim"), policy: reader.id("policy") }
 }
 
-pub fn ValuationRow.read(reader: Reader) -> ValuationRow {
+pub fn ValuationRow.read(reader: Reader, with_medical_only: Bool = false) -> ValuationRow {
   ValuationRow {
     claim_id: reader.id("claim"),
     date: reader.date("date"),
     value_cents: reader.cents("value_cents"),
+    medical_only: with_medical_only and reader.yes_or_no("medical_only"),
   }
 }
 
@@ -80,7 +87,13 @@ pub fn BandRow.read(reader: Reader) -> BandRow {
 
 // Goes through a file's rows that have data. It matches the header itself, because csv's named
 // reader refuses a blank row of another width, and any name that's on two columns.
-pub type Reader { source: Source, file: csv.Reader, width: Size, positions: List<Size> }
+pub type Reader {
+  source: Source,
+  file: csv.Reader,
+  width: Size,
+  columns: List<Text>,
+  positions: List<Size>,
+}
   claim not @file.is_exact() and @file.separator_byte() == ','
 
 // How many of the rows in a file have data, apart from its header.
@@ -96,7 +109,7 @@ spec fn has_data(row: [List<u8>]) -> Bool {
   }
 }
 
-pub fn Reader.new(source: Source, text: Str) -> Reader {
+pub fn Reader.new(source: Source, text: Str, extra_columns: [Text] = []) -> Reader {
   claim if succeeds { result.rows_left() == row_count(text) }
 
   var file = csv.reader(text, ',')
@@ -104,16 +117,17 @@ pub fn Reader.new(source: Source, text: Str) -> Reader {
     fail Problem(source, 1, "there's no column named {source.columns[0]}")
   }
 
+  columns = source.columns.map(column => copy column) + extra_columns
   header = file.row.map(name => name.trim().lower_ascii())
-  if source.columns.any(column => header.count(name => name == column) > 1) {
+  if columns.any(column => header.count(name => name == column) > 1) {
     fail Problem(source, file.line, "{csv.ErrorKind.duplicate_column.message()}")
   }
 
-  positions: List<Size> = source.columns.map(
+  positions: List<Size> = columns.map(
     column => header.find_where(name => name == column)
       else fail Problem(source, file.line, "there's no column named {column}")
   )
-  Reader { source, width: header.size, positions, file }
+  Reader { source, width: header.size, columns, positions, file }
 }
 
 // Moves to the next row, or returns false if there's none.
@@ -153,7 +167,8 @@ fn next_with_data(source: Source, edit file: csv.Reader) -> Bool {
 const padding = ascii_set(" \t")
 
 fn Reader.cell(self, column: Str) -> Str {
-  at = @source.columns.find(column) else panic("the file's source lists every column that's read")
+  at = @columns.find_where(name => name == column)
+    else panic("a reader is made with every column that's read")
   @file.row[@positions[at]].trim_chars(padding)
 }
 
@@ -189,6 +204,13 @@ fn Reader.cents(self, column: Str) -> WrittenCents {
 
 fn Reader.optional_cents(self, column: Str) -> Cents? {
   if @cell(column).is_empty() { none } else { @cents(column).cents }
+}
+
+fn Reader.yes_or_no(self, column: Str) -> Bool {
+  cell = @cell(column)
+  if cell.equals_no_case_ascii("yes") { return true }
+  if cell.equals_no_case_ascii("no") { return false }
+  fail @problem("{column}: must be yes or no")
 }
 
 fn Reader.weight(self, column: Str) -> Weight {
