@@ -17,12 +17,7 @@ pub proof fn raising_claims_never_lowers_the_mod(earlier: Rating, later: Rating,
 
   losses_never_change_the_band(earlier, later, plan)
   prove every at, policy in earlier.policies { is_no_smaller(policy, later.policies[at]) } by {
-    raised_claims_add_up_to_more(
-      policy,
-      later.policies[at],
-      plan.split_point,
-      earlier.band.terms.loss_limit,
-    )
+    raised_claims_add_up_to_more(policy, later.policies[at], plan, earlier.band.terms.loss_limit)
   }
 
   larger_policies_never_lower_the_mod(earlier, later, plan)
@@ -49,8 +44,8 @@ pub proof fn adding_a_claim_never_lowers_the_mod(
   // Both ratings have the same limit, so the other claims count for what they did.
   losses_never_change_the_band(earlier, later, plan)
   prove every at, policy in earlier.policies { is_no_smaller(policy, later.policies[at]) } by {
-    totals_by_claim(policy, plan.split_point, earlier.band.terms.loss_limit)
-    totals_by_claim(later.policies[at], plan.split_point, later.band.terms.loss_limit)
+    totals_by_claim(policy, plan, earlier.band.terms.loss_limit)
+    totals_by_claim(later.policies[at], plan, later.band.terms.loss_limit)
   }
 
   larger_policies_never_lower_the_mod(earlier, later, plan)
@@ -85,8 +80,8 @@ spec fn is_no_smaller(earlier: FrozenPolicy, later: FrozenPolicy) -> Bool {
   earlier.actual.primary <= later.actual.primary and earlier.actual.excess <= later.actual.excess
 }
 
-proof fn totals_by_claim(policy: FrozenPolicy, split_point: Int, limit: Cents?) {
-  require policy_adds_up(policy, split_point, limit)
+proof fn totals_by_claim(policy: FrozenPolicy, plan: Plan, limit: Cents?) {
+  require policy_adds_up(policy, plan, limit)
   claim policy.actual.primary == policy.claims.sum(each => primary(each))
   claim policy.actual.excess == policy.claims.sum(each => excess(each))
 
@@ -115,15 +110,15 @@ proof fn larger_items_add_up_to_more(smaller: [Losses], larger: [Losses]) {
 proof fn raised_claims_add_up_to_more(
   earlier: FrozenPolicy,
   later: FrozenPolicy,
-  split_point: Int,
+  plan: Plan,
   limit: Cents?,
 ) {
-  require policy_adds_up(earlier, split_point, limit), policy_adds_up(later, split_point, limit)
+  require policy_adds_up(earlier, plan, limit), policy_adds_up(later, plan, limit)
   require are_raised(earlier.claims, later.claims)
   claim is_no_smaller(earlier, later)
 
-  totals_by_claim(earlier, split_point, limit)
-  totals_by_claim(later, split_point, limit)
+  totals_by_claim(earlier, plan, limit)
+  totals_by_claim(later, plan, limit)
 }
 
 proof fn larger_policies_never_lower_the_mod(earlier: Rating, later: Rating, plan: Plan) {

@@ -92,6 +92,10 @@ fn weigh(actual: Cents, expected: Cents, weight: Weight) -> Cents {
   Cents(divide_half_up(scaled, weight_scale))
 }
 
+pub fn share_of(amount: Cents, share: Weight) -> Cents {
+  Cents(divide_half_up(i128(amount) * share.units, weight_scale))
+}
+
 fn divide_half_up(numerator: i128, denominator: i128) -> i128 {
   require numerator >= 0, denominator > 0
   claim is_rounded(result, numerator, denominator)

@@ -25,6 +25,18 @@ test "a half rounds up, and anything less rounds down" {
   expect weigh(1, 1, 0.5) == 1
 }
 
+test "a share is rounded to a cent, with a half going up" {
+  expect share_of(123_455, 0.3) == 37_037
+  expect share_of(123_454, 0.3) == 37_036
+  expect share_of(4_999, 0.0001) == 0
+  expect share_of(5_000, 0.0001) == 1
+
+  most = Int.max_value()
+  expect share_of(most, 0) == 0
+  expect share_of(most, 0.5) == most / 2 + 1
+  expect share_of(most, 1) == most
+}
+
 test "the maximum applies to the rounded mod" {
   (actual, before_maximum, hundredths) =
     each((139_499, 139, 139), (140_499, 140, 140), (140_500, 141, 140))

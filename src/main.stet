@@ -185,7 +185,7 @@ fn run(options: Options) {
 spec fn is_plan_of(plan: Plan, options: Options) -> Bool {
   plan.split_point == options.split_point.cents
     and if options.plan is not none {
-      any Plan.read(_, _) returned found { plan == found }
+      any Plan.read(_, _, _) returned found { plan == found }
     } else {
       plan.is_flat and every band in plan.bands {
         band.terms.weight == options.weight

@@ -12,8 +12,13 @@ pub data Policy { id: Text, valuation_date: Date, expected: Losses, claim_ids: L
 // A claim is left out, and has no loss, if it had no valuation by its policy's valuation date.
 pub data FrozenClaim { id: Text, loss: Loss? }
 
-// The parts add up to less than the value if that's above the band's limit.
-pub data Loss { valued_on: Date, value: Cents, parts: Losses }
+pub data Loss {
+  valued_on: Date,
+  value: Cents,
+  is_medical_only: Bool,
+  before_limit: Cents,  // The value, or the plan's share of it if the claim is medical-only.
+  parts: Losses,        // They add up to less than that if it's above the band's limit.
+}
 
 pub data FrozenPolicy {
   id: Text,
@@ -70,7 +75,7 @@ pub fn rate(employer: Employer, store: Store, plan: Plan) -> Rating {
   expected = Losses.sum(employer.policies.map(policy => policy.expected))
   band = plan.band_for(expected.total)
   limit = band.terms.loss_limit
-  policies = employer.policies.map(policy => freeze(policy, store, plan.split_point, limit))
+  policies = employer.policies.map(policy => freeze(policy, store, plan, limit))
   actual = Losses.sum(policies.map(policy => policy.actual))
   proof no_policy_expects_more_than_the_total(employer.policies, policies, expected)
   modification = formula.modification(actual, expected, band.terms)
@@ -93,7 +98,7 @@ pub spec fn adds_up(rating: Rating, plan: Plan) -> Bool {
   plan.bands.has(rating.band)
     and rating.band.covers(rating.expected.total)
     and every policy in rating.policies {
-      policy_adds_up(policy, plan.split_point, rating.band.terms.loss_limit)
+      policy_adds_up(policy, plan, rating.band.terms.loss_limit)
     }
     and is_sum(rating.actual, rating.policies.map(policy => policy.actual))
     and is_sum(rating.expected, rating.policies.map(policy => policy.expected))
@@ -102,14 +107,22 @@ pub spec fn adds_up(rating: Rating, plan: Plan) -> Bool {
     )
 }
 
-pub spec fn policy_adds_up(policy: FrozenPolicy, split_point: Int, limit: Cents?) -> Bool {
+pub spec fn policy_adds_up(policy: FrozenPolicy, plan: Plan, limit: Cents?) -> Bool {
   every each in policy.claims {
-    if each.loss is some(loss) {
-      loss.parts.total
-          == (if limit is some(most) and loss.value > most { most } else { loss.value })
-        and loss.parts.primary == min(loss.parts.total, split_point)
-    }
+    if each.loss is some(loss) { follows_plan(loss, plan, limit) }
   } and is_sum(policy.actual, policy.claims.filter_map(each => each.loss?.parts))
+}
+
+// The share applies first, then the limit, and then the split point.
+pub spec fn follows_plan(loss: Loss, plan: Plan, limit: Cents?) -> Bool {
+  amount = loss.before_limit
+  (if loss.is_medical_only and plan.medical_share is some(share) {
+    formula.is_rounded(amount, share.units * loss.value, 10_000)
+  } else {
+    amount == loss.value
+  })
+    and loss.parts.total == (if limit is some(most) and amount > most { most } else { amount })
+    and loss.parts.primary == min(loss.parts.total, plan.split_point)
 }
 
 // The policy has each of its claims once, and none at a later valuation.
@@ -137,12 +150,13 @@ spec fn uses_answers(
       each.id == claim_ids[at]
         and each.loss?.valued_on == answers[at]?.valued_on
         and each.loss?.value == answers[at]?.value
+        and each.loss?.is_medical_only == answers[at]?.is_medical_only
     }
 }
 
-fn freeze(policy: Policy, store: Store, split_point: Cents, limit: Cents?) -> FrozenPolicy {
+fn freeze(policy: Policy, store: Store, plan: Plan, limit: Cents?) -> FrozenPolicy {
   claim if succeeds {
-    is_frozen(result, policy) and policy_adds_up(result, split_point, limit)
+    is_frozen(result, policy) and policy_adds_up(result, plan, limit)
   }
 
   claim if succeeds {
@@ -153,7 +167,7 @@ fn freeze(policy: Policy, store: Store, split_point: Cents, limit: Cents?) -> Fr
   valuations = store.values_as_of(policy.claim_ids, policy.valuation_date)
   claims = List.filled_by(valuations.size, at => FrozenClaim {
     id: policy.claim_ids[at],
-    loss: valuations[at].map(valuation => loss_at(valuation, split_point, limit)),
+    loss: valuations[at].map(valuation => loss_at(valuation, plan, limit)),
   })
 
   FrozenPolicy {
@@ -165,8 +179,15 @@ fn freeze(policy: Policy, store: Store, split_point: Cents, limit: Cents?) -> Fr
   }
 }
 
-fn loss_at(valuation: Valuation, split_point: Cents, limit: Cents?) -> Loss {
-  value = valuation.value
-  limited = if limit is some(most) { min(value, most) } else { value }
-  Loss { valued_on: valuation.valued_on, value, parts: Losses.split(limited, split_point) }
+fn loss_at(valuation: Valuation, plan: Plan, limit: Cents?) -> Loss {
+  Valuation { valued_on, value, is_medical_only, .. } = valuation
+  before_limit = if is_medical_only and plan.medical_share is some(share) {
+    formula.share_of(value, share)
+  } else {
+    value
+  }
+
+  limited = if limit is some(most) { min(before_limit, most) } else { before_limit }
+  parts = Losses.split(limited, plan.split_point)
+  Loss { valued_on, value, is_medical_only, before_limit, parts }
 }

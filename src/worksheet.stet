@@ -1,7 +1,7 @@
 // Lays out an employer's rating so that an analyst can check it by hand.
 import printf { replace_control_chars }
 import unicode
-import ./formula { Fraction }
+import ./formula { Fraction, Weight }
 import ./losses { Losses }
 import ./money { Cents }
 import ./plans { Band, Plan }
@@ -10,7 +10,7 @@ import ./rating { FrozenPolicy, Rating }
 pub fn format(rating: Rating, plan: Plan) -> Text {
   var sections: List<Text> = [heading(rating, plan)]
   for policy in rating.policies {
-    sections.push(policy_section(policy, rating.band.terms.loss_limit))
+    sections.push(policy_section(policy, plan.medical_share, rating.band.terms.loss_limit))
   }
 
   sections.push("All policies\n" + loss_table([], rating.actual, rating.expected))
@@ -35,15 +35,14 @@ fn band_line(band: Band) -> Text {
   "Band: {two_places(band.from)} {end}. Loss limit: {limit}. Maximum mod: {maximum}.\n"
 }
 
-fn policy_section(policy: FrozenPolicy, loss_limit: Cents?) -> Text {
-  var counted = List<List<Text>>(), limited = "", left_out = ""
+fn policy_section(policy: FrozenPolicy, medical_share: Weight?, loss_limit: Cents?) -> Text {
+  var counted = List<List<Text>>(), medical = "", limited = "", left_out = ""
   for each in policy.claims {
     id = replace_control_chars(each.id)
     if each.loss is some(loss) {
       counted.push(loss_row(id, "{loss.valued_on}", loss.parts))
-      if loss.value > loss.parts.total {
-        limited.add("    {id}, valued at {two_places(loss.value)}\n")
-      }
+      if loss.is_medical_only { medical.add(value_line(id, loss.value)) }
+      if loss.before_limit > loss.parts.total { limited.add(value_line(id, loss.value)) }
     } else {
       left_out.add("    {id}\n")
     }
@@ -51,6 +50,10 @@ fn policy_section(policy: FrozenPolicy, loss_limit: Cents?) -> Text {
 
   var section = "Policy {replace_control_chars(policy.id)}, valued as of {policy.valuation_date}\n"
   section.add(loss_table(counted, policy.actual, policy.expected))
+  if medical_share is some(part) and not medical.is_empty() {
+    section.add("  Medical only, counted at {fraction(part)}:\n{medical}")
+  }
+
   if loss_limit is some(limit) and not limited.is_empty() {
     section.add("  Limited to {two_places(limit)}:\n{limited}")
   }
@@ -61,6 +64,8 @@ fn policy_section(policy: FrozenPolicy, loss_limit: Cents?) -> Text {
 
   section
 }
+
+fn value_line(id: Str, value: Cents) -> Text { "    {id}, valued at {two_places(value)}\n" }
 
 fn loss_table(take claims: List<List<Text>>, actual: Losses, expected: Losses) -> Text {
   var rows: List<List<Text>> = if claims.is_empty() {
@@ -123,9 +128,9 @@ fn calculation(rating: Rating) -> Text {
   "Calculation\n" + unicode.format_table(rows, [:left, :right, :left])
 }
 
-fn share(weight: Fraction, cents: Int) -> Text {
-  "{weight.text().without_trailing_zeros()} x {two_places(cents)}"
-}
+fn share(weight: Fraction, cents: Int) -> Text { "{fraction(weight)} x {two_places(cents)}" }
+
+fn fraction(number: Fraction) -> Text { number.text().without_trailing_zeros() }
 
 // Shows cents as dollars, or a mod's hundredths as a factor. A Decimal is too narrow for the sums.
 fn two_places(hundredths: i128) -> Text {

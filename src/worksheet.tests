@@ -1,6 +1,6 @@
 import ./book { Book }
 import ./formula { MaxMod, Terms }
-import ./helpers { claims_header, policies_header, valuations_header }
+import ./helpers { claims_header, marked_header, policies_header, valuations_header }
 import ./rating as ratings
 
 const usual = Terms { weight: 0.25, ballast: 1000 }
@@ -72,6 +72,29 @@ test "claims above the limit are listed with their values, before those left out
     "  Limited to 9.00:",
     "    b, valued at 9.01",
     "    d\u{fffd}forged, valued at 1,000.00",
+    "  Left out, with no valuation by 2026-07-01:",
+    "    a",
+    "",
+  ]
+}
+
+test "medical-only claims are listed first, and as limited only if their share is above it" {
+  plan = Plan.flat(500, Terms { ..usual, loss_limit: 900 }, 0.5)
+  book = Book.read(
+    "{policies_header}p,Acme,2026-07-01,200,400\n",
+    "{claims_header}a,p\nb,p\nc,p\n\"d\nforged\",p\n",
+    "{marked_header}a,2026-07-02,1,yes\nb,2026-07-01,1800,yes\nc,2026-07-01,901,no\n"
+      + "\"d\nforged\",2026-07-01,1801,yes\n",
+    with_medical_only: true,
+  )
+  sheet = format(ratings.rate(book.employers[0], book.store, plan), plan)
+  expect sheet.lines()[10..19] == [
+    "  Medical only, counted at 0.5:",
+    "    b, valued at 18.00",
+    "    d\u{fffd}forged, valued at 18.01",
+    "  Limited to 9.00:",
+    "    c, valued at 9.01",
+    "    d\u{fffd}forged, valued at 18.01",
     "  Left out, with no valuation by 2026-07-01:",
     "    a",
     "",
