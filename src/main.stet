@@ -1,5 +1,6 @@
 // mods POLICIES CLAIMS VALUATIONS --split-point CENTS
-//   (--plan FILE | --weight WEIGHT --ballast CENTS) [--values-total CENTS] [--expected-total CENTS]
+//   (--plan FILE | --weight WEIGHT --ballast CENTS) [--medical-share SHARE]
+//   [--values-total CENTS] [--expected-total CENTS]
 //
 // Reads the files, and prints a worksheet for each employer.
 import cli
@@ -25,8 +26,10 @@ data Options {
   split_point: WrittenCents,  // the most of one loss that's primary
   // CSV with from_cents, below_cents, weight, ballast_cents, loss_limit_cents and max_mod
   plan: cli.File?,
-  weight: Weight?,              // without a plan: how far an employer's own excess losses count
-  ballast: WrittenCents?,       // without a plan: added to both actual and expected losses
+  weight: Weight?,         // without a plan: how far an employer's own excess losses count
+  ballast: WrittenCents?,  // without a plan: added to both actual and expected losses
+  // how much of a claim counts if VALUATIONS has yes in its medical_only column, from 0 to 1
+  medical_share: Weight?,
   values_total: WrittenCents?,  // what value_cents adds up to, over every row of VALUATIONS
   // what both expected columns add up to, over every row of POLICIES
   expected_total: WrittenCents?,
@@ -39,7 +42,11 @@ data Options {
 Options is cli.Cli {
   policies as "POLICIES", claims as "CLAIMS", valuations as "VALUATIONS"
   split_point as "--split-point CENTS", plan as "--plan FILE"
-  weight as "--weight WEIGHT", ballast as "--ballast CENTS"
+
+  weight as "--weight WEIGHT",
+  ballast as "--ballast CENTS",
+  medical_share as "--medical-share SHARE"
+
   values_total as "--values-total CENTS", expected_total as "--expected-total CENTS"
 }
 
@@ -60,7 +67,11 @@ fn read_inputs(options: Options) -> (Book, Plan) {
   }
 
   plan = read_plan(options)
-  whole = Book.read(policies, claims, valuations, totals) catch e { fail refusal_for(e, options) }
+  with_medical_only = options.medical_share is not none
+  whole = Book.read(policies, claims, valuations, totals, with_medical_only) catch e {
+    fail refusal_for(e, options)
+  }
+
   (whole, plan)
 }
 
@@ -68,12 +79,14 @@ fn read_plan(options: Options) -> Plan {
   split_point = options.split_point.cents
   if options.plan is some(file) {
     text = read_file(file)
-    return Plan.read(text, split_point) catch e { fail refusal_for(e, options) }
+    return Plan.read(text, split_point, options.medical_share) catch e {
+      fail refusal_for(e, options)
+    }
   }
 
   (some(weight), some(ballast)) =
     (options.weight, options.ballast) else panic("Options needs both if there's no plan")
-  Plan.flat(split_point, Terms { weight, ballast: ballast.cents })
+  Plan.flat(split_point, Terms { weight, ballast: ballast.cents }, options.medical_share)
 }
 
 fn refusal_for(problem: Problem, options: Options) -> Failure {
@@ -184,6 +197,7 @@ fn run(options: Options) {
 // It's the plan that was read, or else just the weight and ballast that were given.
 spec fn is_plan_of(plan: Plan, options: Options) -> Bool {
   plan.split_point == options.split_point.cents
+    and plan.medical_share == options.medical_share
     and if options.plan is not none {
       any Plan.read(_, _, _) returned found { plan == found }
     } else {
