@@ -5,7 +5,7 @@ import ./helpers {
   Day, claims_header, look_alike_ids, marked_header, plan_header, policies_header,
   valuations_header,
 }
-import ./model { Amount, ModelBand, ModelClaim, ModelPlan, ModelPolicy, TenThousandths }
+import ./model { Amount, ModelBand, ModelClaim, ModelPlan, ModelPolicy, ModelValue, TenThousandths }
 import ./money { Cents }
 import ./rows
 
@@ -763,8 +763,10 @@ test "a sum of 2^63 or more matches nothing, and is fine without its option" wit
 
 fn quoted(id: Str) -> Text { "\"{id.replace("\"", "\"\"")}\"" }
 
-// Writes the three files. The seed picks the order of the rows, and which valuations are repeated.
-fn write_book(policies: [ModelPolicy], seed: u8) {
+// Writes the three files. The seed picks the order of the rows, which valuations are repeated, and
+// whether medical_only is there when it isn't needed.
+fn write_book(policies: [ModelPolicy], seed: u8, needs_marks: Bool) {
+  has_marks = needs_marks or seed % 2 == 1
   var policy_rows = List<Text>(), claim_rows = List<Text>(), valuation_rows = List<Text>()
   var rng = random.new(seed)
   for policy in policies {
@@ -773,7 +775,11 @@ fn write_book(policies: [ModelPolicy], seed: u8) {
     for each in policy.claims {
       claim_rows.push("{quoted(each.id)},{quoted(policy.id)}")
       for day, value in each.history {
-        row = "{quoted(each.id)},{day.text},{value.cents()}"
+        var row = "{quoted(each.id)},{day.text},{value.amount.cents()}"
+        if has_marks {
+          row.add(if value.is_medical_only { ",yes" } else { ",no" })
+        }
+
         if rng.below(4) == 0 { valuation_rows.push(row) }
         valuation_rows.push(row)
       }
@@ -785,7 +791,8 @@ fn write_book(policies: [ModelPolicy], seed: u8) {
   rng.shuffle(edit valuation_rows)
   scenarios.write_file("p.csv", policies_header + policy_rows.join("\n"))
   scenarios.write_file("c.csv", claims_header + claim_rows.join("\n"))
-  scenarios.write_file("v.csv", valuations_header + valuation_rows.join("\n"))
+  header = if has_marks { marked_header } else { valuations_header }
+  scenarios.write_file("v.csv", header + valuation_rows.join("\n"))
 }
 
 fn band_row(band: ModelBand) -> Text {
@@ -796,8 +803,9 @@ fn band_row(band: ModelBand) -> Text {
 }
 
 fn run_shuffled(policies: [ModelPolicy], plan: ModelPlan, seed: u8) -> CommandResult {
-  write_book(policies, seed)
-  command = "{files} --split-point {plan.split_point.cents()}"
+  write_book(policies, seed, plan.medical_share is not none)
+  var command = "{files} --split-point {plan.split_point.cents()}"
+  if plan.medical_share is some(share) { command.add(" --medical-share {model.fraction(share)}") }
   if not plan.is_file {
     band = plan.bands[0]
     return run_command(
@@ -813,11 +821,12 @@ fn run_shuffled(policies: [ModelPolicy], plan: ModelPlan, seed: u8) -> CommandRe
 
 data FlatOptions { split_point: Amount, weight: TenThousandths, ballast: Amount }
 
-fn FlatOptions.plan(self) -> ModelPlan {
+fn FlatOptions.plan(self, medical_share: TenThousandths? = none) -> ModelPlan {
   ModelPlan {
     split_point: @split_point,
     bands: [ModelBand { weight: @weight, ballast: @ballast }],
     is_file: false,
+    medical_share,
   }
 }
 
@@ -843,7 +852,7 @@ data Draft {
   day: Day,
   primary: Amount,
   excess: Amount,
-  histories: List<Map<Day, Amount>>,
+  histories: List<Map<Day, ModelValue>>,
 }
 
 type EmployerNumber = Int where 0 <= it <= 4  // With so few, policies often share one.
@@ -912,13 +921,18 @@ type Hundredths = Int where 100 <= it <= 9999
 
 data PlanDraft { split_point: Amount, lowest: TermsDraft, others: List<(Edge, TermsDraft)> }
 
-fn PlanDraft.plan_for(self, policies: [ModelPolicy]) -> ModelPlan {
+fn PlanDraft.plan_for(
+  self,
+  policies: [ModelPolicy],
+  medical_share: TenThousandths? = none,
+) -> ModelPlan {
   sizes = policies.filter_map(
     one => Int.of(model.expected_losses(policies.filter(other => other.employer == one.employer)))
   )
-  values = policies
+  var values = policies
     .flat_map(policy => policy.claims)
-    .flat_map(each => each.history.map((_, value) => value.cents()))
+    .flat_map(each => each.history.map((_, value) => value.amount.cents()))
+  if medical_share is some(share) { values += values.map(cents => model.reduced(cents, share)) }
 
   var by_start = Map.of_pairs([(0, @lowest)])
   for (start, terms) in @others { by_start[start.cents(sizes)] = terms }
@@ -931,7 +945,7 @@ fn PlanDraft.plan_for(self, policies: [ModelPolicy]) -> ModelPlan {
     max_hundredths: terms.max_hundredths,
   })
 
-  ModelPlan { split_point: @split_point, bands, is_file: true }
+  ModelPlan { split_point: @split_point, bands, is_file: true, medical_share }
 }
 
 test "under a plan, the worksheets match the model, whatever the order of the bands" (
@@ -955,8 +969,45 @@ test "a plan of one plain band gives what its options do, apart from the band's 
   })
 }
 
-fn valued_once(id: Str, value: Amount) -> ModelClaim {
-  ModelClaim { id, history: Map.of_pairs([(Day.new_year, value)]) }
+test "with a share, the worksheets match the model, with or without a plan" (
+  drafts: List<Draft>,
+  options: FlatOptions,
+  plan: PlanDraft?,
+  share: TenThousandths,
+  seeds: (u8, u8),
+) with scenarios {
+  policies = with_ids(drafts, first_distinct_id)
+  chosen = plan?.plan_for(policies, share) else options.plan(share)
+  compare_with_model(policies, chosen, seeds)
+}
+
+fn without_medical_lists(output: Str) -> Text {
+  var kept = List<Text>(), is_in_list = false
+  for line in output.split('\n') {
+    is_in_list =
+      line == "  Medical only, counted at 1:" or (is_in_list and line.starts_with("    "))
+    if not is_in_list { kept.push(line) }
+  }
+
+  kept.join("\n")
+}
+
+test "a share of 1 gives what no share does, apart from the lists" (
+  drafts: List<Draft>,
+  options: FlatOptions,
+  plan: PlanDraft?,
+) with scenarios {
+  policies = with_ids(drafts, first_distinct_id)
+  unshared = plan?.plan_for(policies) else options.plan()
+  with_rows("", "", "", () => {
+    shared_run = run_shuffled(policies, ModelPlan { ..unshared, medical_share: 10_000 }, 0)
+    expect CommandResult { ..shared_run, stdout: without_medical_lists(shared_run.stdout) }
+      == run_shuffled(policies, unshared, 0)
+  })
+}
+
+fn valued_once(id: Str, amount: Amount) -> ModelClaim {
+  ModelClaim { id, history: Map.of_pairs([(Day.new_year, ModelValue { amount })]) }
 }
 
 // Each id is a policy and a claim, and an employer unless it respells an earlier one. They're tried
@@ -998,6 +1049,23 @@ test "the worksheets match the model at every size of amount" with scenarios {
 
   plan = FlatOptions { split_point: amount[1], weight: 1234, ballast: amount[0] }.plan()
   compare_with_model([policy], plan, (0, 1))
+}
+
+test "a share matches the model at every size of amount" with scenarios {
+  amount = Amount { leading: 65_431, zeros: each(0..=12), plus: 7 }
+  history = Map.of_pairs([(Day.new_year, ModelValue { amount, is_medical_only: true })])
+  claims: List<ModelClaim> = [ModelClaim { id: "c", history }]
+  policy = ModelPolicy {
+    id: "p",
+    employer: "e",
+    day: :new_year,
+    primary: amount,
+    excess: amount,
+    claims,
+  }
+
+  options = FlatOptions { split_point: Amount { leading: 500 }, weight: 1234, ballast: amount }
+  compare_with_model([policy], options.plan(medical_share: 7777), (0, 1))
 }
 
 test "the largest amounts are rated to the cent" with scenarios {

@@ -11,8 +11,15 @@ pub data ModelPolicy {
   claims: List<ModelClaim>,
 }
 
-pub data ModelClaim { id: Text, history: Map<Day, Amount> }
-pub data ModelPlan { split_point: Amount, bands: List<ModelBand>, is_file: Bool }
+pub data ModelClaim { id: Text, history: Map<Day, ModelValue> }
+pub data ModelValue { amount: Amount, is_medical_only: Bool = false }
+
+pub data ModelPlan {
+  split_point: Amount,
+  bands: List<ModelBand>,
+  is_file: Bool,
+  medical_share: TenThousandths?,
+}
 
 pub data ModelBand {
   from: Int = 0,
@@ -59,10 +66,15 @@ fn nearest(numerator: i128, denominator: i128) -> i128 {
   numerator / denominator + Int(2 * (numerator % denominator) >= denominator)
 }
 
+pub fn reduced(cents: Int, share: TenThousandths) -> Int {
+  Int(nearest(i128(cents) * share, 10_000))
+}
+
 data Section { lines: List<Text>, actual: Sums, expected: Sums }
 
-fn policy_section(policy: ModelPolicy, split_point: Int, limit: Int?) -> Section {
-  var counted = List<Text>(), limited = List<Text>(), left_out = List<Text>(), actual = Sums {}
+fn policy_section(policy: ModelPolicy, plan: ModelPlan, limit: Int?) -> Section {
+  var counted = List<Text>(), actual = Sums {}
+  var medical = List<Text>(), limited = List<Text>(), left_out = List<Text>()
   for each in policy.claims.sorted_by(each => each.id.bytes) {
     days = Day.all[..Int(policy.day) + 1]
     some(valued_on) = days.last_where(day => each.history.has(day)) else {
@@ -70,14 +82,22 @@ fn policy_section(policy: ModelPolicy, split_point: Int, limit: Int?) -> Section
       continue
     }
 
-    var loss = (each.history.get(valued_on) else panic("it was just found")).cents()
+    frozen = each.history.get(valued_on) else panic("it was just found")
+    var loss = frozen.amount.cents()
+    listing = "{each.id}, valued at {dollars(loss)}"
+    if plan.medical_share is some(share) and frozen.is_medical_only {
+      if medical.is_empty() { medical.push("Medical only, counted at {fraction(share)}:") }
+      medical.push(listing)
+      loss = reduced(loss, share)
+    }
+
     if limit is some(most) and loss > most {
       if limited.is_empty() { limited.push("Limited to {dollars(most)}:") }
-      limited.push("{each.id}, valued at {dollars(loss)}")
+      limited.push(listing)
       loss = most
     }
 
-    over = max(loss - split_point, 0)
+    over = max(loss - plan.split_point.cents(), 0)
     parts = Sums { primary: loss - over, excess: over }
     counted.push("{each.id} {valued_on.text} {parts.cells()}")
     actual = actual.plus(parts)
@@ -88,7 +108,7 @@ fn policy_section(policy: ModelPolicy, split_point: Int, limit: Int?) -> Section
   lines.push("{if counted.is_empty() { "" } else { "Claim Valued on " }}Loss Primary Excess")
   lines.append(counted)
   lines.append(["Actual {actual.cells()}", "Expected {expected.cells()}"])
-  lines.append(limited)
+  lines.append(medical + limited)
   if not left_out.is_empty() {
     lines.push("Left out, with no valuation by {policy.day.text}:")
   }
@@ -118,7 +138,7 @@ fn worksheet(employer: Str, policies: [ModelPolicy], plan: ModelPlan) -> Text {
   [band] = plan.bands.filter(
     band => band.from <= size and (band.below is none or size < (band.below else 0))
   ) else panic("the test's bands cover every amount once")
-  sections = policies.map(policy => policy_section(policy, plan.split_point.cents(), band.limit))
+  sections = policies.map(policy => policy_section(policy, plan, band.limit))
   var actual = Sums {}, expected = Sums {}
   for section in sections {
     actual = actual.plus(section.actual)
