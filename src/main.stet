@@ -28,7 +28,7 @@ data Options {
   plan: cli.File?,
   weight: Weight?,         // without a plan: how far an employer's own excess losses count
   ballast: WrittenCents?,  // without a plan: added to both actual and expected losses
-  // how much of a claim counts if VALUATIONS has yes in its medical_only column, from 0 to 1
+  // how much of a claim counts if VALUATIONS has yes in its medical_only column
   medical_share: Weight?,
   values_total: WrittenCents?,  // what value_cents adds up to, over every row of VALUATIONS
   // what both expected columns add up to, over every row of POLICIES

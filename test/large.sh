@@ -42,3 +42,16 @@ awk 'BEGIN {
 test "$(grep -c '^  Before maximum  *1\.21 ' out)" = "$employers"
 test "$(grep -c '^Employer .*: modification 1\.20$' out)" = "$employers"
 test "$(grep -c '^    C[0-9]*-[1-9], valued at 3,000\.00$' out)" = "$((employers * 9))"
+
+# Last, claims 1 to 4 are medical-only until 2024, and the others only from then on.
+awk -F, 'NR == 1 { print $0 ",medical_only"; next }
+  { print $0 "," (($1 ~ /-[1-4]$/) == ($2 < "2024-01-01") ? "yes" : "no") }' v.csv > marked.csv
+
+"$PROGRAM" p.csv c.csv marked.csv --split-point 200000 --plan plan.csv --medical-share 0.3 \
+  --values-total "$((employers * 15000000))" > out
+
+# Four count at 900 dollars and five at the limit: (13,600 + 6,250 + 5,000) / (20,000 + 5,000).
+test "$(grep -c '^Employer .*: modification 0\.99$' out)" = "$employers"
+test "$(grep -c '^  Medical only, counted at 0\.3:$' out)" = "$employers"
+test "$(grep -c '^  C[0-9]*-[1-4]  *2023-07-01  *900\.00 ' out)" = "$((employers * 4))"
+test "$(grep -c '^    C[0-9]*-[1-9], valued at 3,000\.00$' out)" = "$((employers * 9))"

@@ -15,6 +15,10 @@ diff "$example/worksheets.txt" out
   --split-point 1850000 --plan "$example/plan.csv" > out
 diff "$example/plan_worksheets.txt" out
 
+"$PROGRAM" "$example/policies.csv" "$example/claims.csv" "$example/marked_valuations.csv" \
+  --split-point 1850000 --weight 0.2 --ballast 3000000 --medical-share 0.3 > out
+diff "$example/medical_worksheets.txt" out
+
 # A valuation after the policy's date changes nothing.
 { cat "$example/valuations.csv"; echo C-101,2025-07-02,1; } > later.csv
 rate later.csv > out
