@@ -33,6 +33,7 @@ pub fn Book.read(
   }
 
   claim if succeeds { rows_add_up_to(totals) }
+  claim before ValuationRow.read(_, asked) { asked == with_medical_only }
 
   // The store is loaded once, with every valuation just as it was read.
   claim before Histories.load(loaded) { are_valuation_rows(loaded) }

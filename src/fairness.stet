@@ -4,13 +4,15 @@ import ./formula
 import ./losses { Losses }
 import ./money { Cents }
 import ./plans { Plan }
-import ./rating { FrozenClaim, FrozenPolicy, Rating, adds_up, policy_adds_up }
+import ./rating { FrozenClaim, FrozenPolicy, Loss, Rating, adds_up, follows_plan, policy_adds_up }
 
-// Any number of claims may be raised at once, and a claim that was left out may gain a value.
+// Any number of claims may be raised at once, and a claim that was left out may gain a value. With
+// a share, a claim that had a value mustn't become medical-only, since that can make its loss
+// smaller.
 pub proof fn raising_claims_never_lowers_the_mod(earlier: Rating, later: Rating, plan: Plan) {
   require are_comparable(earlier, later, plan)
   require every at, policy in earlier.policies {
-    are_raised(policy.claims, later.policies[at].claims)
+    are_raised(policy.claims, later.policies[at].claims, plan)
   }
 
   claim earlier.modification.hundredths <= later.modification.hundredths
@@ -68,8 +70,15 @@ proof fn losses_never_change_the_band(earlier: Rating, later: Rating, plan: Plan
   plans.only_one_band_covers(plan, earlier.expected.total, earlier.band, later.band)
 }
 
-spec fn are_raised(earlier: [FrozenClaim], later: [FrozenClaim]) -> Bool {
-  earlier.size == later.size and every at, each in earlier { value(each) <= value(later[at]) }
+spec fn are_raised(earlier: [FrozenClaim], later: [FrozenClaim], plan: Plan) -> Bool {
+  earlier.size == later.size and every at, each in earlier {
+    value(each) <= value(later[at])
+      and (plan.medical_share is none or not becomes_medical_only(each, later[at]))
+  }
+}
+
+spec fn becomes_medical_only(earlier: FrozenClaim, later: FrozenClaim) -> Bool {
+  earlier.loss?.is_medical_only == false and later.loss?.is_medical_only == true
 }
 
 spec fn value(each: FrozenClaim) -> Int { each.loss?.value else 0 }
@@ -107,6 +116,13 @@ proof fn larger_items_add_up_to_more(smaller: [Losses], larger: [Losses]) {
   claim smaller.sum(item => item.excess) <= larger.sum(item => item.excess)
 }
 
+proof fn a_raised_claim_counts_for_more(earlier: Loss, later: Loss, plan: Plan, limit: Cents?) {
+  require follows_plan(earlier, plan, limit), follows_plan(later, plan, limit)
+  require earlier.value <= later.value
+  require plan.medical_share is none or earlier.is_medical_only or not later.is_medical_only
+  claim earlier.parts.primary <= later.parts.primary and earlier.parts.excess <= later.parts.excess
+}
+
 proof fn raised_claims_add_up_to_more(
   earlier: FrozenPolicy,
   later: FrozenPolicy,
@@ -114,8 +130,16 @@ proof fn raised_claims_add_up_to_more(
   limit: Cents?,
 ) {
   require policy_adds_up(earlier, plan, limit), policy_adds_up(later, plan, limit)
-  require are_raised(earlier.claims, later.claims)
+  require are_raised(earlier.claims, later.claims, plan)
   claim is_no_smaller(earlier, later)
+
+  prove every at, each in earlier.claims {
+    primary(each) <= primary(later.claims[at]) and excess(each) <= excess(later.claims[at])
+  } by {
+    if each.loss is some(one) and later.claims[at].loss is some(other) {
+      a_raised_claim_counts_for_more(one, other, plan, limit)
+    }
+  }
 
   totals_by_claim(earlier, plan, limit)
   totals_by_claim(later, plan, limit)

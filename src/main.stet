@@ -168,6 +168,11 @@ fn run(options: Options) {
       and any Book.read(_, _, _, _, _) returned whole { identical(store, whole.store) }
   }
 
+  // The medical_only column is read just if there's a share.
+  claim before Book.read(_, _, _, _, with_medical_only) {
+    with_medical_only == (options.medical_share is not none)
+  }
+
   // No worksheet is printed unless each file adds up to the total that was given for it.
   claim before print_sheets(_) {
     book.rows_add_up_to(ControlTotals {
