@@ -1,5 +1,5 @@
-// Proves that an employer never gains from a worse claim. Each rule compares any two ratings that
-// add up, as `rating.rate` claims that all of its own do.
+// Proves that an employer never gains from a worse claim, or loses by a medical share. Each rule
+// compares any two ratings that add up, as `rating.rate` claims that all of its own do.
 import ./formula
 import ./losses { Losses }
 import ./money { Cents }
@@ -22,7 +22,7 @@ pub proof fn raising_claims_never_lowers_the_mod(earlier: Rating, later: Rating,
     raised_claims_add_up_to_more(policy, later.policies[at], plan, earlier.band.terms.loss_limit)
   }
 
-  larger_policies_never_lower_the_mod(earlier, later, plan)
+  larger_policies_never_lower_the_mod(earlier, plan, later, plan)
 }
 
 // The new claim may be in any policy, at any position, and with any value or none.
@@ -50,7 +50,94 @@ pub proof fn adding_a_claim_never_lowers_the_mod(
     totals_by_claim(later.policies[at], plan, later.band.terms.loss_limit)
   }
 
-  larger_policies_never_lower_the_mod(earlier, later, plan)
+  larger_policies_never_lower_the_mod(earlier, plan, later, plan)
+}
+
+// The same values are rated with a share and without one, under plans that are otherwise the same.
+pub proof fn a_share_only_lowers_medical_claims(
+  reduced: Rating,
+  plan: Plan,
+  whole: Rating,
+  plain_plan: Plan,
+) {
+  require adds_up(reduced, plan), adds_up(whole, plain_plan)
+  require plain_plan.medical_share is none,
+    plain_plan.split_point == plan.split_point,
+    plain_plan.bands == plan.bands
+  require reduced.policies.size == whole.policies.size,
+    every at, policy in reduced.policies { have_same_values(policy, whole.policies[at]) }
+
+  claim every at, policy in reduced.policies {
+    only_medical_claims_are_lower(policy.claims, whole.policies[at].claims, plan)
+  }
+
+  claim reduced.modification.hundredths <= whole.modification.hundredths
+  claim if plan.medical_share?.units == 10_000 {
+    reduced.modification.hundredths == whole.modification.hundredths
+  }
+
+  prove reduced.expected == whole.expected
+
+  plans.only_one_band_covers(plan, reduced.expected.total, reduced.band, whole.band)
+  prove every at, policy in reduced.policies {
+    only_medical_claims_are_lower(policy.claims, whole.policies[at].claims, plan)
+      and is_no_smaller(policy, whole.policies[at])
+      and if plan.medical_share?.units == 10_000 { is_no_smaller(whole.policies[at], policy) }
+  } by {
+    reduced_claims_add_up_to_less(
+      policy,
+      plan,
+      whole.policies[at],
+      plain_plan,
+      reduced.band.terms.loss_limit,
+    )
+  }
+
+  larger_policies_never_lower_the_mod(reduced, plan, whole, plain_plan)
+  if plan.medical_share?.units == 10_000 {
+    larger_policies_never_lower_the_mod(whole, plain_plan, reduced, plan)
+  }
+}
+
+spec fn have_same_values(one: FrozenPolicy, other: FrozenPolicy) -> Bool {
+  one.expected == other.expected
+    and one.claims.size == other.claims.size
+    and every at, each in one.claims { each.loss?.value == other.claims[at].loss?.value }
+}
+
+// With a share of 1, none is lower.
+spec fn only_medical_claims_are_lower(
+  reduced: [FrozenClaim],
+  whole: [FrozenClaim],
+  plan: Plan,
+) -> Bool {
+  reduced.size == whole.size and every at, each in reduced {
+    if each.loss?.is_medical_only == true and plan.medical_share?.units != 10_000 {
+      primary(each) <= primary(whole[at]) and excess(each) <= excess(whole[at])
+    } else {
+      primary(each) == primary(whole[at]) and excess(each) == excess(whole[at])
+    }
+  }
+}
+
+proof fn reduced_claims_add_up_to_less(
+  reduced: FrozenPolicy,
+  plan: Plan,
+  whole: FrozenPolicy,
+  plain_plan: Plan,
+  limit: Cents?,
+) {
+  require policy_adds_up(reduced, plan, limit), policy_adds_up(whole, plain_plan, limit)
+  require plain_plan.medical_share is none, plain_plan.split_point == plan.split_point
+  require have_same_values(reduced, whole)
+  claim only_medical_claims_are_lower(reduced.claims, whole.claims, plan)
+  claim is_no_smaller(reduced, whole)
+  claim if plan.medical_share?.units == 10_000 { is_no_smaller(whole, reduced) }
+
+  prove only_medical_claims_are_lower(reduced.claims, whole.claims, plan)
+
+  totals_by_claim(reduced, plan, limit)
+  totals_by_claim(whole, plain_plan, limit)
 }
 
 // They're rated under one plan, and their policies have the same expected losses.
@@ -145,12 +232,18 @@ proof fn raised_claims_add_up_to_more(
   totals_by_claim(later, plan, limit)
 }
 
-proof fn larger_policies_never_lower_the_mod(earlier: Rating, later: Rating, plan: Plan) {
-  require are_comparable(earlier, later, plan)
+proof fn larger_policies_never_lower_the_mod(
+  earlier: Rating,
+  earlier_plan: Plan,
+  later: Rating,
+  later_plan: Plan,
+) {
+  require adds_up(earlier, earlier_plan), adds_up(later, later_plan)
+  require earlier.expected == later.expected, earlier.band == later.band
+  require earlier.policies.size == later.policies.size
   require every at, policy in earlier.policies { is_no_smaller(policy, later.policies[at]) }
   claim earlier.modification.hundredths <= later.modification.hundredths
 
-  losses_never_change_the_band(earlier, later, plan)
   larger_items_add_up_to_more(
     earlier.policies.map(policy => policy.actual),
     later.policies.map(policy => policy.actual),

@@ -46,6 +46,15 @@ pub fn rate(employer: Employer, store: Store, plan: Plan) -> Rating {
 
   claim if succeeds { adds_up(result, plan) }
 
+  // No claim counts for more than it was valued at.
+  claim if succeeds {
+    every policy in result.policies {
+      every each in policy.claims {
+        if each.loss is some(loss) { loss.parts.total <= loss.value }
+      }
+    }
+  }
+
   // No claim counts for more than the band's limit, and the mod isn't above its maximum.
   claim if succeeds and result.band.terms.loss_limit is some(limit) {
     every policy in result.policies {
