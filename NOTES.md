@@ -7,8 +7,8 @@
 
 ## Rules that must always hold
 1. A claim's value is its last valuation on or before its policy's valuation date, never a later one.
-   So is its mark as medical-only. Its loss is that value, reduced to the share if it's medical-only,
-   or its band's limit if that's smaller.
+   That valuation also says whether it's medical-only. Its loss is that value, reduced to the share if
+   it's medical-only, or its band's limit if that's smaller.
 2. No claim goes missing or counts twice. One with no valuation by that date is left out and listed.
 3. A loss's primary part is the smaller of the loss and the split point, and primary plus excess is
    the loss, to the cent.

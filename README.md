@@ -46,7 +46,7 @@ are two employers, each with a mod from its own policies.
 It exits with 1 if the data is refused, and then names the line, the file or the employer and prints
 no worksheets. It exits with 2 for a wrong option or a file that can't be read, and with 3 if output
 was lost, or 141 if its reader closed the pipe. Everything is held in memory: 3 million claims with 15
-million valuations took about 40 seconds, and the largest process used 3.5 GB.
+million valuations took about 40 seconds, and the largest process used 3.7 GB.
 
 ## Rating from a plan
 A bureau's plan sets the weight and ballast by an employer's size, limits what one claim can count for,
@@ -76,11 +76,32 @@ gap, an overlap, a missing top band or a bad cell refuses the run, even if no em
 
 - An employer's band goes by its expected losses, primary plus excess, over all its policies. Acme
   Tools expects exactly 50,000.00, so it's in the second band. A worksheet's heading shows the band.
-- A claim's loss is its frozen value or the band's limit, whichever is smaller, and that loss is split
-  and added up. Acme's C-101 counts for 50,000.00, and is listed under its policy with its value of
-  60,000.00. Expected losses aren't limited, and `--values-total` adds the values as written.
+- A claim's loss is its frozen value, after any medical share, or the band's limit, whichever is
+  smaller, and that loss is split and added up. Acme's C-101 counts for 50,000.00, and is listed under
+  its policy with its value of 60,000.00. Expected losses aren't limited, and `--values-total` adds the
+  values as written.
 - If the rounded mod is above the band's maximum, the mod is that maximum. The calculation then also
   shows what it was before.
+
+## Medical-only claims
+Most plans count a claim with no lost work time at a share of its value. Give that share as a weight is
+written, from 0 to 1 with up to four decimal places. It works with or without a plan:
+
+    tmp/main example/policies.csv example/claims.csv example/marked_valuations.csv \
+      --split-point 1850000 --weight 0.2 --ballast 3000000 --medical-share 0.3
+
+That prints [example/medical_worksheets.txt](example/medical_worksheets.txt). The valuations file then
+needs one more column, `medical_only`, as in
+[example/marked_valuations.csv](example/marked_valuations.csv). Every row has to say `yes` or `no`, in
+any capitals, or the run is refused. Without the option, the column is ignored.
+
+- A claim is medical-only if the valuation that gives its frozen value says `yes`. Its earlier and later
+  rows may say otherwise, but two rows for one day have to agree.
+- It counts for the share times its frozen value, rounded to a cent with a half going up. Acme's C-102
+  counts for 360.15, and is listed under its policy with its whole value of 1,200.50.
+- The band's limit and then the split point apply to that reduced amount, so the claim is also listed
+  as limited only if that amount is above the limit.
+- Expected losses aren't reduced, and `--values-total` adds the values as written.
 
 ## What's proved
 The proofs hold for every run that prints its worksheets. Apart from counting a file's rows, they start
@@ -105,13 +126,15 @@ worksheet.
   valuation's claim isn't. Nor does it if two employers, policies or claims have different ids that
   look the same, or two employers' ids differ only in capitals. Which ids look the same, and the rule
   for runs of spaces and for mixes of these (src/spelling.stet), are only tested.
-- The store is loaded once, with every valuation just as it was read.
+- The store is loaded once, with every valuation and its medical-only mark just as they were read.
 
 **Rating an employer** (src/rating.stet, src/losses.stet, src/formula.stet)
 - It's rated under the one band that covers the sum of its policies' expected losses. Without a plan,
   that's one band for everyone, with the options' weight and ballast and no limit or maximum.
 - Each of a policy's claims appears once, and is left out only if the store gave no value for that
-  policy's date. Its loss is the smaller of that value and the band's limit, so none counts for more.
+  policy's date. If there's a share and the store marked that value as medical-only, it's reduced to the
+  share, to the nearest cent with a half going up. The loss is the smaller of the result and the band's
+  limit. No claim counts for more than its value or that limit.
 - A loss's primary part is the smaller of the loss and the split point, and primary plus excess is
   the loss.
 - The totals are the exact sums of those losses, and the mod follows from them by the formula above,
@@ -121,14 +144,17 @@ worksheet.
 - An employer is refused only if a sum reaches 2^63 cents, or its expected losses and its band's
   ballast are both zero. That the sum is one of its own totals is only tested.
 
-**Larger losses** (src/fairness.stet)
-- Under any one plan, and with the same expected losses, raising claims' frozen values never lowers
-  their employer's mod, and nor does adding a claim.
+**Larger losses, and the medical share** (src/fairness.stet)
+- Under any one plan and share, and with the same expected losses, raising claims' frozen values never
+  lowers their employer's mod, unless one of them also becomes medical-only. Nor does adding a claim.
+- From the same frozen values, a medical-only claim never counts for more with a share than without
+  one, every other claim counts for the same, and the mod is never higher. With a share of 1, every
+  claim counts for the same, and the mod is the same.
 
 **The command** (src/main.stet)
-- Every employer is rated with the split point that was given, and with the plan that was read or else
-  the weight and ballast that were given. The output is one worksheet for each, laid out from that
-  employer's rating, with only a divider between them.
+- Every employer is rated with the split point and any share that were given, and with the plan that was
+  read or else the weight and ballast that were given. The output is one worksheet for each, laid out
+  from that employer's rating, with only a divider between them.
 - Data is refused only if reading the plan, reading and joining the other files, or rating an employer
   refused it. That run prints no worksheets, and doesn't exit with 0.
 
@@ -138,17 +164,19 @@ before the date that was asked for. There has to be one for each claim. Otherwis
 with no worksheets.
 
 ## What's only tested
-- That the store finds the claim's own *last* valuation by the date, gives the same answer every
-  time, and refuses two values for one day.
+- That the store finds the claim's own *last* valuation by the date, with that valuation's mark, gives
+  the same answer every time, and refuses two values or marks for one day.
 - Parsing the options and the files' cells, and that blank rows and unused columns change nothing.
 - That valid files are accepted, that totals which match change nothing, and each refusal's message
   and exit code.
 - That a worksheet shows its rating's band, claims and figures correctly.
 - That a plan of one band, with no limit or maximum, gives the same worksheets as its weight and
   ballast do as options, apart from the band's line.
+- That a share of 1 prints the same worksheets as no share does, apart from the medical-only lists.
 - That worksheets, policies and claims are sorted, and that the order of rows makes no difference.
 
 The whole command is compared with a plain model (src/model.tests) on generated, shuffled files. That
-covers every line of the output apart from its padding, amounts of up to 17 digits, weights with four
-places, ids that nearly look the same, and plans whose bands and limits are within a cent of the book's
-own amounts. The scripts in test/ run the built program on large files.
+covers every line of the output apart from its padding, amounts of up to 17 digits, weights and shares
+with four places, ids that nearly look the same, claims whose marks change over time, and plans whose
+bands and limits are within a cent of the book's own amounts. The scripts in test/ run the built program
+on large files.
