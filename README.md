@@ -104,28 +104,33 @@ any capitals, or the run is refused. Without the option, the column is ignored.
 - Expected losses aren't reduced, and `--values-total` adds the values as written.
 
 ## What's proved
-The proofs hold for every run that prints its worksheets. Apart from counting a file's rows, they start
-at the rows and options as they were parsed. They stop at the Rust store, and at the layout of a
-worksheet.
+The proofs cover joining the files and working out each mod. Three steps around that are only tested:
+reading the files' cells and the options, finding each claim's last valuation in the Rust store, and
+writing the figures on a worksheet.
 
 **Reading the files** (src/rows.stet, src/book.stet, src/plans.stet)
 - As many rows are read from a file as it has rows with data below its header.
 - If a control total is given, the amounts that were read from that file add up to exactly that total
-  before any worksheet is printed.
+  before any worksheet is printed. That doesn't show that the files are whole: a lost row valued at
+  zero changes no total, and the claims file and the plan have none.
 
 **The plan** (src/plans.stet)
 - Its bands are its file's rows, and none has a limit below the split point.
-- It's used only if its bands cover every amount from 0 up exactly once. The check for that never
-  refuses bands that do.
+- It's used only if its bands cover every amount from 0 up exactly once. Bands that do are never
+  refused for a gap, an overlap or a missing top band.
 
 **Joining the files** (src/book.stet)
 - Each policy appears once, under the employer that its row names, with that row's date and expected
   losses. Each claim appears once, under the policy that its row names. There are no others, and no
   employer is merged with another or split in two.
 - A run never goes ahead if a policy or a claim has two rows, a claim's policy isn't listed, or a
-  valuation's claim isn't. Nor does it if two employers, policies or claims have different ids that
-  look the same, or two employers' ids differ only in capitals. Which ids look the same, and the rule
-  for runs of spaces and for mixes of these (src/spelling.stet), are only tested.
+  valuation's claim isn't.
+- Nor does it if two employers' ids differ only in capitals. That goes letter for letter, so `STRASSE`
+  doesn't match `Straße`.
+- Nor does it if two employers, policies or claims have different ids that match once they're tidied.
+  The tidying (src/spelling.stet) is only tested. It evens out invisible characters, kinds of space and
+  how accents are encoded, and for employers, runs of spaces too. Other look-alikes get through:
+  `O'Neil` and `O’Neil` are two employers.
 - The store is loaded once, with every valuation and its medical-only mark just as they were read.
 
 **Rating an employer** (src/rating.stet, src/losses.stet, src/formula.stet)
@@ -139,8 +144,8 @@ worksheet.
   the loss.
 - The totals are the exact sums of those losses, and the mod follows from them by the formula above,
   with the band's weight and ballast. It's lowered to the band's maximum, and is never above that.
-- If neither total, primary or excess, is above its expected amount, as with no losses, the mod is at
-  most 1.00. If neither is below, it's at least 1.00.
+- If its primary and excess losses are each no more than expected, the mod is at most 1.00. If each is
+  at least what was expected, the mod is at least 1.00.
 - An employer is refused only if a sum reaches 2^63 cents, or its expected losses and its band's
   ballast are both zero. That the sum is one of its own totals is only tested.
 
@@ -155,8 +160,8 @@ worksheet.
 - Every employer is rated with the split point and any share that were given, and with the plan that was
   read or else the weight and ballast that were given. The output is one worksheet for each, laid out
   from that employer's rating, with only a divider between them.
-- Data is refused only if reading the plan, reading and joining the other files, or rating an employer
-  refused it. That run prints no worksheets, and doesn't exit with 0.
+- Data is refused only while reading the plan, reading and joining the other files, or rating an
+  employer. A refused run prints no worksheets, and doesn't exit with 0.
 
 ## What's checked as it runs
 Every answer from the Rust store is checked to be for the claim that was asked about, and dated on or
@@ -166,7 +171,8 @@ with no worksheets.
 ## What's only tested
 - That the store finds the claim's own *last* valuation by the date, with that valuation's mark, gives
   the same answer every time, and refuses two values or marks for one day.
-- Parsing the options and the files' cells, and that blank rows and unused columns change nothing.
+- Loading the files, parsing their cells and the options, and that blank rows and unused columns
+  change nothing.
 - That valid files are accepted, that totals which match change nothing, and each refusal's message
   and exit code.
 - That a worksheet shows its rating's band, claims and figures correctly.
