@@ -63,3 +63,57 @@ These follow the written rules, but each could hurt a user. All but the last exi
 7. **Some harmless files are refused,** with the line. One is a date such as `2025-07-01T00:00:00Z`,
    though midnight alone or a zone alone is fine. Another is a `yes` and a `no` for one claim and day,
    even after the policy's date and with a share of 1, where the same file runs without a share.
+
+## 2027-01-07, a second review, at 2070c68
+One small bug, on rare input, and more cases of the one above, which isn't fixed yet. I found none in
+the figures. The cases start from the same files as above.
+
+### What I tried
+All of it was on the built program, where the first review didn't look.
+- Trouble during a large run: the store's process killed, paused or short of memory, the program
+  signalled, a file replaced or cut while it was read, a slow reader, and a limit on the output's size.
+  No run that was stopped exited with 0, and `--values-total` caught each cut that lost rows.
+- Starting it through a link, with no environment, with closed streams, without main.foreign, and 40 at
+  once. Misspelled, repeated and empty options, and weights with huge exponents.
+- 40,000 policies with dates from year 1 to 9999, in six spellings. Every frozen value was the right
+  one, and every table's columns lined up.
+- About 5,900 pairs of employer ids, over Unicode 14's capitals, accents, spaces and control characters.
+- Input that might be slow for its shape: a million columns, ten million blank rows, a 100 MB cell, and
+  an id with 600,000 accents. Each took under 2 seconds.
+
+### Bugs
+**Two ids that print exactly alike are rated as two.** A Windows apostrophe that was read in the wrong
+encoding becomes U+0092 in some tools and U+FFFD in others, so a file merged from two exports could have both.
+- Input: make P1's employer `O<U+0092>Neil`, and add `P2,O<U+FFFD>Neil,2025-07-01,700000,1700000`.
+- Right answer: refuse the run, naming both lines, as it does if the second is `ONeil`. Rules 7 and 9
+  of NOTES.md rule out ids that differ only in what can't be seen, and no worksheet shows this difference.
+- What it did: exited with 0 and printed two worksheets for `O�Neil`, the same name byte for byte, with
+  mods of 1.32 and 0.81. As one employer, its mod is 1.09. Likewise, C2 entered as both `C<U+0096>2` and
+  `C<U+FFFD>2` prints as two identical rows and counts twice, which gives 1.82.
+
+**The first review's bug isn't only U+2800.** `Acme Tools` and `Acme<U+3164>Tools`, with that blank in
+place of the space, also give 1.32 and 0.81, where the run should be refused. So do the blanks U+115F,
+U+1160 and U+FFA0 there, and the format characters U+FFF9 to U+FFFB added to an id.
+
+### For the owner to decide
+These follow the written rules, but each could hurt a user. The first four exit with 0, and both control
+totals match.
+1. **Different employers are merged if an export gave them one id.** Two policies under `#N/A` or `NULL`
+   get one mod of 1.09, in place of 1.32 and 0.81. So do `123456789012` and `123456789345`, once a
+   spreadsheet has saved both as `1.23457E+11`. Should such ids be refused?
+2. **A placeholder for a missing date is taken as a date.** A policy valued as of `0001-01-01` or
+   `1900-01-01` has every claim left out, and gets 0.81. C2's valuation dated `9999-12-31` gives 0.83.
+   The claims are listed as left out, but only inside that worksheet.
+3. **A `policy` column in the valuations file isn't compared with the claims file.** If it puts C2 under
+   Birch's P2, and the claims file says P1, Acme gets 1.32 and Birch 0.81. If the valuations file was
+   right, they should get 0.83 and 1.30.
+4. **Whole dollars typed for cents are accepted.** `--split-point 18500` gives 1.04, and a band's ballast
+   of `30000` gives 1.72. The worksheet does show 185.00 and 300.00.
+5. **An empty export passes if no total is given.** A valuations file with only its header
+   gives Acme 0.81. A claim with no valuation at all is listed just like one that was valued too late.
+   If all three files have only a header, the run prints nothing and exits with 0.
+6. **Free text in an unused column can stop the run,** though rule 10 says that such columns never change
+   the output. An unquoted `6" pipe` is refused with its line. One `é` saved in Windows' encoding exits
+   with 2, and gives no line to look at.
+7. **README.md doesn't list every exit code.** If the store's process is killed or runs out of memory,
+   the program prints no worksheets and exits with 101.
