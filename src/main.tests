@@ -649,6 +649,26 @@ test "other spellings stay apart and print as written, as do policies and claims
   )
 }
 
+const two_claims = "C1,P1\nC2,P1\n"
+const two_valuations = "C1,2025-01-01,100000\nC2,2025-01-01,6000000\n"
+
+// Like policies, P1 and on, one for each employer.
+fn policies_of(employers: [Str]) -> Text {
+  List
+    .filled_by(employers.size, at => "P{at + 1},{employers[at]},2025-07-01,700000,1700000\n")
+    .join("")
+}
+
+test "strangers aren't rated as one employer under an export's placeholder" with scenarios {
+  (first, second, line) = each(("#N/A", "#N/A", 2), ("123456", "1.23457E+11", 3))
+  with_rows(policies_of([first, second]), two_claims, two_valuations, () => {
+    expect run_command(example_run) == refusal(
+      1,
+      "p.csv:{line}: employer: {second} is a placeholder or a rounded number, not an id",
+    )
+  })
+}
+
 test "blank rows, and unused columns of one name, change nothing" with scenarios {
   policy = "WC-1,Birch Bakery,2026-07-01,300000,600000\n"
   with_rows(
