@@ -6,7 +6,7 @@ import ./losses { Losses }
 import ./money { Cents }
 import ./rating { Employer, Policy }
 import ./rows { ClaimRow, PolicyRow, Problem, Source, ValuationRow }
-import ./spelling { appearance, employer_key }
+import ./spelling { appearance, employer_key, is_placeholder }
 
 // Everything is sorted, so that the order of the rows never shows in a worksheet.
 pub type Book { pub readonly employers: List<Employer>, pub readonly store: Store }
@@ -33,6 +33,7 @@ pub fn Book.read(
   }
 
   claim if succeeds { rows_add_up_to(totals) }
+  claim if succeeds { rows_have_real_ids() }
   claim before ValuationRow.read(_, asked) { asked == with_medical_only }
 
   // The store is loaded once, with every valuation just as it was read.
@@ -138,6 +139,16 @@ pub spec fn rows_add_up_to(totals: ControlTotals) -> Bool {
   (if totals.values is some(total) { values_sum() == total })
     and (if totals.expected is some(total) { expected_sum() == total })
 }
+
+pub spec fn rows_have_real_ids() -> Bool {
+  (every PolicyRow.read(_) returned row { is_real_id(row.policy) and is_real_id(row.employer) })
+    and (every ClaimRow.read(_) returned row {
+      is_real_id(row.claim_id) and is_real_id(row.policy)
+    })
+    and (every ValuationRow.read(_, _) returned row { is_real_id(row.claim_id) })
+}
+
+spec fn is_real_id(id: Text) -> Bool { not is_placeholder(id) }
 
 spec fn values_sum() -> Int {
   ValuationRow.read.calls.sum(call => call.result?.value_cents.cents else 0)

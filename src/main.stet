@@ -181,6 +181,9 @@ fn run(options: Options) {
     })
   }
 
+  // Nor is one printed if any row has a placeholder for an id.
+  claim before print_sheets(_) { book.rows_have_real_ids() }
+
   // It prints those worksheets and nothing else, and a run that's refused prints nothing.
   claim if succeeds {
     last worksheets_for returned made and io.printed() == with_dividers(made)

@@ -85,6 +85,87 @@ test "a date with midnight or a zone after it is the day as written" {
   expect problem_in("{valuations_header}c,2026-01-31 12:00:00,1\n").starts_with("2: date: ")
 }
 
+// Each place where an id is read, with a row that has a * there.
+table IdPlace    | source: Source | column: Str | row: Str {
+  policy         | :policies      | "policy"    | "*,e,2026-01-31,1,1"
+  employer       | :policies      | "employer"  | "p,*,2026-01-31,1,1"
+  claim_id       | :claims        | "claim"     | "*,p"
+  claimed_policy | :claims        | "policy"    | "c,*"
+  valued_claim   | :valuations    | "claim"     | "*,2026-01-31,1"
+}
+
+// Reads a file of that one row, with the cell in place of its *.
+fn problem_with(source: Source, row: Str, cell: Str) -> Text? {
+  text = "{source.columns.join(",")}\n{row.replace("*", cell)}\n"
+  {
+    var reader = Reader(source, text)
+    expect reader.next()
+    match source {
+      :policies => _ = PolicyRow.read(reader)
+      :claims => _ = ClaimRow.read(reader)
+      :valuations => _ = ValuationRow.read(reader)
+      :plan => _ = BandRow.read(reader)
+    }
+  } catch problem {
+    expect problem.source == source and problem.line == 2
+    return problem.message
+  }
+
+  none
+}
+
+fn IdPlace.problem(self, id: Str) -> Text? { problem_with(@source, @row, id) }
+
+fn IdPlace.placeholder(self, id: Str) -> Text {
+  "{@column}: {id} is a placeholder or a rounded number, not an id"
+}
+
+test "a placeholder is refused wherever an id is read, in any capitals, if it's the whole id" {
+  place = each(IdPlace.all)
+  word = each("null", "n/a", "#n/a", "#ref!", "#value!", "#name?")
+  var spellings: List<Text> = [""]
+  for at in 0..word.size {
+    letter = word[at..at + 1]
+    spellings = spellings.flat_map(start => ["{start}{letter}", "{start}{letter.upper_ascii()}"])
+  }
+
+  for id in spellings {
+    expect place.problem(id) == place.placeholder(id)
+    expect place.problem(" {id}\t") == place.placeholder(id)
+    for other in ["x{id}", "{id}x", "{id} {id}", "{id[..id.size - 1]}"] {
+      expect place.problem(other) is none
+    }
+  }
+}
+
+test "of all the short ids that are spelled like numbers, just the rounded ones are refused" {
+  rounded: [Str] = ["7E+7", "7E+77", "7E+777", "7.7E+7"]
+  var ids: List<Text> = [""]
+  for _ in 0..6 {
+    ids = ids.flat_map(start => ["7", ".", "E", "+", "-"].map(next => "{start}{next}"))
+    expect ids.filter(id => IdPlace.employer.problem(id) is not none).sorted()
+      == rounded.filter(id => id.size == ids[0].size).map(id => "{id}").sorted()
+  }
+}
+
+type Digit = Int where 0 <= it <= 9
+
+test "a rounded number is refused wherever an id is read, however many digits it has" (
+  place: IdPlace,
+  whole: Digit,
+  fraction: List<u64>,
+  is_capital: Bool,
+  exponent: u64,
+) {
+  point = if fraction.is_empty() { "" } else { "." }
+  places = fraction.map(digits => "{digits}").join("")
+  id = "{whole}{point}{places}{if is_capital { "E" } else { "e" }}+{exponent}"
+  expect place.problem(id) == place.placeholder(id)
+  for other in ["1{id}", "-{id}", "x{id[1..]}", "{id}x", id.replace("+", "")] {
+    expect place.problem(other) is none
+  }
+}
+
 table BlankCell | written: Str {
   empty         | ""
   spaces        | "  "

@@ -22,3 +22,23 @@ pub fn employer_key(id: Str) -> Text { without_slips(appearance(id)) }
 fn without_slips(seen: Str) -> Text {
   unicode.fold_simple(unicode.nfd(seen)).words().list().join(" ")
 }
+
+const placeholders: [Str] = ["NULL", "N/A", "#N/A", "#REF!", "#VALUE!", "#NAME?"]
+
+// An export writes these where it has lost an id, so rows that share one may have nothing in
+// common.
+pub fn is_placeholder(id: Str) -> Bool {
+  placeholders.any(word => id.equals_no_case_ascii(word)) or is_rounded_number(id)
+}
+
+// A spreadsheet saves a long number as 1.23457E+11.
+fn is_rounded_number(id: Str) -> Bool {
+  (number, some(exponent)) = id.cut('+') else return false
+  mantissa = number.strip_suffix("E") else number.strip_suffix("e") else return false
+  (whole, fraction) = mantissa.cut('.')
+  whole.size == 1 and is_digits(whole) and is_digits(fraction else "0") and is_digits(exponent)
+}
+
+fn is_digits(text: Str) -> Bool {
+  not text.is_empty() and text.bytes.all(byte => byte.is_digit())
+}
