@@ -31,6 +31,7 @@
 14. A medical-only claim never counts for more than it would without `--medical-share`, and every other
     claim counts for the same.
 15. A share of 1 gives the same worksheets as no share does, apart from the lists of medical-only claims.
+16. No worksheet comes from files in which an id is one of the placeholders that README.md lists.
 
 ## Other rules
 - The mod follows the formula in README.md. Only a plan's band caps a loss or the mod.
@@ -65,6 +66,8 @@
 - Policy and claim ids are case-sensitive. Spaces around a cell are dropped. An id that begins or ends
   with another kind of space is refused, and so is one with nothing visible in it. A control character
   or a direction mark in an id is shown as U+FFFD.
+- An id is a placeholder only if it's exactly one, once the spaces around its cell are dropped. So
+  `1.E+5`, `1E-5` and `NULL` with a zero-width space after it are ordinary ids.
 - Two employers, two policies or two claims are refused if their ids differ only in invisible
   characters, in the kind of a space, or in how an accent is encoded. Either spelling alone is fine.
 - Capitals in an employer's id go by Unicode's simple case folding, so `É` matches `é`, but `SS`

@@ -39,6 +39,14 @@ refused if a sum differs by even a cent.
 | `--values-total CENTS` | `value_cents` on every row of the valuations file, even a repeated or late one |
 | `--expected-total CENTS` | Both expected columns, on every row of the policies file |
 
+An export can put a placeholder where an id should be, so an employer, policy or claim id is refused,
+with its line, if the whole id is one of these, in any capitals:
+- `NULL`, `N/A`, `#N/A`, `#REF!`, `#VALUE!` or `#NAME?`
+- a number that a spreadsheet has rounded, such as `1.23457E+11`: one digit, perhaps a point and more
+  digits, then `E+` and digits
+
+**Other placeholders aren't caught:** all the policies under `UNKNOWN` or `0` are rated as one employer.
+
 Two employer ids that differ only in capitals, in how many spaces stand together or in what can't be
 seen are refused, with both lines. **Other misspellings aren't caught:** `AcmeTools` and `Acme Tools`
 are two employers, each with a mod from its own policies.
@@ -113,6 +121,8 @@ writing the figures on a worksheet.
 - If a control total is given, the amounts that were read from that file add up to exactly that total
   before any worksheet is printed. That doesn't show that the files are whole: a lost row valued at
   zero changes no total, and the claims file and the plan have none.
+- No worksheet is printed if an id that was read from any row is a placeholder. Which ids count as
+  placeholders (src/spelling.stet) is only tested.
 
 **The plan** (src/plans.stet)
 - Its bands are its file's rows, and none has a limit below the split point.

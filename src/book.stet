@@ -33,7 +33,6 @@ pub fn Book.read(
   }
 
   claim if succeeds { rows_add_up_to(totals) }
-  claim if succeeds { rows_have_real_ids() }
   claim before ValuationRow.read(_, asked) { asked == with_medical_only }
 
   // The store is loaded once, with every valuation just as it was read.

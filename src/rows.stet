@@ -4,7 +4,7 @@ import time { Date }
 import unicode
 import ./formula { Factor, Fraction, MaxMod, Weight }
 import ./money { Cents, WrittenCents }
-import ./spelling { is_visible }
+import ./spelling { is_placeholder, is_visible }
 
 // A file, with the columns that it always needs.
 pub table Source | columns: [Str] {
@@ -23,7 +23,8 @@ pub fn Problem.new(source: Source, line: Int, take message: Text) -> Problem {
 
 // Plain spaces around a cell are dropped before this is tested. An id has to have something to see,
 // and no other kind of space, such as a no-break space, at its ends.
-pub type Id = Text where it.chars.any(is_visible) and unicode.trim(it) == it
+pub type Id = Text
+  where it.chars.any(is_visible) and unicode.trim(it) == it and not is_placeholder(it)
 
 pub data PolicyRow {
   policy: Id,
@@ -173,7 +174,16 @@ fn Reader.cell(self, column: Str) -> Str {
 }
 
 fn Reader.id(self, column: Str) -> Id {
-  Id.of(@cell(column)) else fail @problem("{column}: can't be blank, or begin or end with a space")
+  cell = @cell(column)
+  Id.of(cell) else fail @problem("{column}: {why_not_an_id(cell)}")
+}
+
+fn why_not_an_id(cell: Str) -> Text {
+  if is_placeholder(cell) {
+    return "{cell} is a placeholder or a rounded number, not an id"
+  }
+
+  "can't be blank, or begin or end with a space"
 }
 
 fn Reader.date(self, column: Str) -> Date {
