@@ -669,6 +669,17 @@ test "strangers aren't rated as one employer under an export's placeholder" with
   })
 }
 
+test "a date that stands for a missing one doesn't lower a mod" with scenarios {
+  policy = policies_of(["Acme"])
+  (policies, valuations, place) = each(
+    (policy.replace("2025-07-01", "1900-01-01"), copy two_valuations, "p.csv:2: valuation_date"),
+    (copy policy, "{two_valuations}C2,9999-12-31,0\n", "v.csv:4: date"),
+  )
+  with_rows(policies, two_claims, valuations, () => {
+    expect run_command(example_run) == refusal(1, "{place}: must be from 1901-01-01 to 2199-12-31")
+  })
+}
+
 test "blank rows, and unused columns of one name, change nothing" with scenarios {
   policy = "WC-1,Birch Bakery,2026-07-01,300000,600000\n"
   with_rows(
