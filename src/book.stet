@@ -1,5 +1,6 @@
 // Joins the three files into a book of employers and a store of valuations. It refuses any row that
 // doesn't join up, since a mistyped id would otherwise drop a loss or count one twice.
+import time { Date }
 import unicode
 import ./history { Histories, Store, Valuation }
 import ./losses { Losses }
@@ -148,6 +149,15 @@ pub spec fn rows_have_real_ids() -> Bool {
 }
 
 spec fn is_real_id(id: Text) -> Bool { not is_placeholder(id) }
+
+pub spec fn rows_have_real_dates() -> Bool {
+  (every PolicyRow.read(_) returned row { is_real_date(row.valuation_date) })
+    and (every ValuationRow.read(_, _) returned row { is_real_date(row.date) })
+}
+
+spec fn is_real_date(date: Date) -> Bool {
+  1901_01_01 <= date.year * 10_000 + date.month * 100 + date.day <= 2199_12_31
+}
 
 spec fn values_sum() -> Int {
   ValuationRow.read.calls.sum(call => call.result?.value_cents.cents else 0)

@@ -181,8 +181,9 @@ fn run(options: Options) {
     })
   }
 
-  // Nor is one printed if any row has a placeholder for an id.
+  // Nor is one printed if any row has a placeholder for an id, or a date outside the range.
   claim before print_sheets(_) { book.rows_have_real_ids() }
+  claim before print_sheets(_) { book.rows_have_real_dates() }
 
   // It prints those worksheets and nothing else, and a run that's refused prints nothing.
   claim if succeeds {

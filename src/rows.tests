@@ -166,6 +166,22 @@ test "a rounded number is refused wherever an id is read, however many digits it
   }
 }
 
+test "a date is refused just if it's outside the range as written, wherever one is read" {
+  (source, row, column) =
+    each((Source.policies, "p,e,*,1,1", "valuation_date"), (Source.valuations, "c,*,1", "date"))
+  suffix = each("", "T00:00:00", "+14:00", "-12:00")
+  for year in 0..=9999 {
+    for day in ["{year.zero_pad(4)}-01-01", "{year.zero_pad(4)}-12-31"] {
+      problem = problem_with(source, row, "{day}{suffix}")
+      if "1901-01-01" <= day <= "2199-12-31" {
+        expect problem is none
+      } else {
+        expect problem == "{column}: must be from 1901-01-01 to 2199-12-31"
+      }
+    }
+  }
+}
+
 table BlankCell | written: Str {
   empty         | ""
   spaces        | "  "
