@@ -32,6 +32,8 @@
     claim counts for the same.
 15. A share of 1 gives the same worksheets as no share does, apart from the lists of medical-only claims.
 16. No worksheet comes from files in which an id is one of the placeholders that README.md lists.
+17. No worksheet comes from files in which a policy or a valuation is dated before 1901-01-01 or after
+    2199-12-31.
 
 ## Other rules
 - The mod follows the formula in README.md. Only a plan's band caps a loss or the mod.
@@ -62,7 +64,8 @@
 - An employer with no expected losses can't be rated if its ballast is zero, and the run is refused.
 - A date may be followed by `T00:00:00` or ` 00:00:00`, or by a zone such as `Z` or `-05:00`, and
   means the day as written. Any other time of day is refused.
-- Today's date plays no part, so a valuation date in the future takes the latest value in the file.
+- Today's date plays no part, so a valuation date in the future, up to 2199-12-31, takes the latest
+  value in the file.
 - Policy and claim ids are case-sensitive. Spaces around a cell are dropped. An id that begins or ends
   with another kind of space is refused, and so is one with nothing visible in it. A control character
   or a direction mark in an id is shown as U+FFFD.

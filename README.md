@@ -21,8 +21,12 @@ header row. Blank rows and other columns are ignored.
 | Claims | `claim`, `policy` |
 | Valuations | `claim`, `date`, `value_cents` (the claim's whole value on that date) |
 
-Dates are written as 2026-07-01. **Amounts go in as whole cents,** in the options too, and worksheets
-show them as dollars and cents. The weight is from 0 to 1, with up to four decimal places.
+Dates are written as 2026-07-01. One before 1901-01-01 or after 2199-12-31 is refused with its line,
+even on a row that wouldn't count, since exports write such dates for missing ones. **A wrong date
+inside that range isn't caught,** such as 1970-01-01, or 2052 typed for 2025.
+
+**Amounts go in as whole cents,** in the options too, and worksheets show them as dollars and cents.
+The weight is from 0 to 1, with up to four decimal places.
 
     weighted excess = weight × actual excess + (1 − weight) × expected excess
     mod = (actual primary + weighted excess + ballast) / (expected losses + ballast)
@@ -123,6 +127,7 @@ writing the figures on a worksheet.
   zero changes no total, and the claims file and the plan have none.
 - No worksheet is printed if an id that was read from any row is a placeholder. Which ids count as
   placeholders (src/spelling.stet) is only tested.
+- Nor is one printed if a date that was read from any row is before 1901-01-01 or after 2199-12-31.
 
 **The plan** (src/plans.stet)
 - Its bands are its file's rows, and none has a limit below the split point.

@@ -6,13 +6,13 @@ pub fn date(text: Str) -> Date { Date.read(text) else panic("the test has an inv
 // Generated tests use these few dates, so that they often coincide. They cross the ends of a month
 // and a year, where comparing a date's parts in the wrong order would show.
 pub table Day | text: Str {
-  earliest    | "0001-01-01"
+  earliest    | "1901-01-01"
   november_30 | "2025-11-30"
   december_1  | "2025-12-01"
   december_31 | "2025-12-31"
   new_year    | "2026-01-01"
   january_2   | "2026-01-02"
-  latest      | "9999-12-31"
+  latest      | "2199-12-31"
 }
 
 // Different ids that would be taken for one another by code that ignored case, punctuation, spaces,

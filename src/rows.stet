@@ -26,10 +26,13 @@ pub fn Problem.new(source: Source, line: Int, take message: Text) -> Problem {
 pub type Id = Text
   where it.chars.any(is_visible) and unicode.trim(it) == it and not is_placeholder(it)
 
+// An export writes a date such as 1900-01-01 or 9999-12-31 where it has none.
+pub type PlausibleDate = Date where 1901 <= it.year <= 2199
+
 pub data PolicyRow {
   policy: Id,
   employer: Id,
-  valuation_date: Date,
+  valuation_date: PlausibleDate,
   expected_primary_cents: WrittenCents,
   expected_excess_cents: WrittenCents,
 }
@@ -38,7 +41,7 @@ pub data ClaimRow { claim_id: Id, policy: Id }
 
 pub data ValuationRow {
   claim_id: Id,
-  date: Date,
+  date: PlausibleDate,
   value_cents: WrittenCents,
   medical_only: Bool = false,
 }
@@ -186,11 +189,12 @@ fn why_not_an_id(cell: Str) -> Text {
   "can't be blank, or begin or end with a space"
 }
 
-fn Reader.date(self, column: Str) -> Date {
+fn Reader.date(self, column: Str) -> PlausibleDate {
   cell = @cell(column)
-  Date.read(cell)
+  date = Date.read(cell)
     else exported_date(cell)
     else fail @problem("{column}: must be a date, such as 2026-01-02")
+  PlausibleDate.of(date) else fail @problem("{column}: must be from 1901-01-01 to 2199-12-31")
 }
 
 data DateCell { date: Date }
