@@ -680,6 +680,27 @@ test "a date that stands for a missing one doesn't lower a mod" with scenarios {
   })
 }
 
+test "two worksheets don't have the same name" with scenarios {
+  second = each("O\u{fffd}Neil", "O\tNeil", "o\u{fffd}neil")
+  with_rows(policies_of(["O\u{92}Neil", second]), two_claims, two_valuations, () => {
+    shown = second.replace("\t", "\\t")
+    expect run_command(example_run) == refusal(
+      1,
+      "p.csv:3: employer {shown} looks like the one on line 2, but its characters differ",
+    )
+  })
+}
+
+test "a claim doesn't count twice under ids that print alike" with scenarios {
+  valuations = "C\u{96}2,2025-01-01,6000000\nC\u{fffd}2,2025-01-01,6000000\n"
+  with_rows(policies_of(["Acme"]), "C\u{96}2,P1\nC\u{fffd}2,P1\n", valuations, () => {
+    expect run_command(example_run) == refusal(
+      1,
+      "c.csv:3: claim C\u{fffd}2 looks like the one on line 2, but its characters differ",
+    )
+  })
+}
+
 test "blank rows, and unused columns of one name, change nothing" with scenarios {
   policy = "WC-1,Birch Bakery,2026-07-01,300000,600000\n"
   with_rows(
