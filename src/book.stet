@@ -7,7 +7,7 @@ import ./losses { Losses }
 import ./money { Cents }
 import ./rating { Employer, Policy }
 import ./rows { ClaimRow, PolicyRow, Problem, Source, ValuationRow }
-import ./spelling { appearance, employer_key, is_placeholder }
+import ./spelling { appearance, employer_key, is_placeholder, printed }
 
 // Everything is sorted, so that the order of the rows never shows in a worksheet.
 pub type Book { pub readonly employers: List<Employer>, pub readonly store: Store }
@@ -107,6 +107,24 @@ pub fn Book.read(
 
   claim if succeeds {
     result.employers.all_distinct(employer => unicode.fold_simple(employer.id))
+  }
+
+  // Nor do any two print under one id, or under ids that a person would take for one.
+  claim if succeeds {
+    result.employers.all_distinct(employer => employer_key(printed(employer.id)))
+  }
+
+  claim if succeeds {
+    result.employers.all_distinct(employer => unicode.fold_simple(printed(employer.id)))
+  }
+
+  claim if succeeds {
+    every one: Text, other: Text {
+      if one != other and appearance(printed(one)) == appearance(printed(other)) {
+        (policy_count(result.employers, one) == 0 or policy_count(result.employers, other) == 0)
+          and (claim_count(result.employers, one) == 0 or claim_count(result.employers, other) == 0)
+      }
+    }
   }
 
   var listed = read_policies(policies, totals.expected)

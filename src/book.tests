@@ -174,6 +174,11 @@ table Piece        | written: Str | seen: Str  | caseless: Str {
   soft_hyphen      | "\u{ad}"     | ""         | ""
   direction_mark   | "\u{200e}"   | ""         | ""
   control          | "\u{1f}"     | ""         | ""
+  replacement      | "\u{fffd}"   | "\u{fffd}" | "\u{fffd}"
+}
+
+fn Piece.printed(self) -> Piece {
+  if self is :tab | :direction_mark | :control { :replacement } else { self }
 }
 
 type Pieces = List<Piece> where it.size <= 2
@@ -201,7 +206,7 @@ fn book_with(column: Column, ids: [Text]) -> Book {
   if column is :claim_id { book_of(one_policy, lines, "") } else { book_of(lines, "", "") }
 }
 
-test "ids are refused just when two look the same and aren't, at the later one's line" (
+test "ids are refused just when two look or print the same and aren't, at the later one's line" (
   column: Column,
   drawn: List<Pieces>,
 ) {
@@ -211,10 +216,14 @@ test "ids are refused just when two look the same and aren't, at the later one's
     if column is :employer or not ids.has(id) { ids.push(id) }
   }
 
-  for at, id in ids {
-    key = compared(column, id)
-    if ids[..at].find_where(other => other != id and compared(column, other) == key)
-        is some(earlier) {
+  // A pair that looks the same in the file is reported before one that only prints so.
+  for keys in [
+    ids.map(id => compared(column, id)),
+    ids.map(id => compared(column, id.map(piece => piece.printed()))),
+  ] {
+    for at, key in keys {
+      earlier = keys.find(key) else panic("it's one of them")
+      if ids[earlier] == ids[at] { continue }
       _ = book_with(column, ids.map(written)) catch problem {
         expect problem.line == at + 2 and problem.message.contains("line {earlier + 2},")
         return

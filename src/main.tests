@@ -701,6 +701,51 @@ test "a claim doesn't count twice under ids that print alike" with scenarios {
   })
 }
 
+// Rates a book that has those ids in one column, from line 2 on.
+fn run_with_ids(column: Str, ids: [Text]) -> CommandResult {
+  var policies = policies_header + if column == "claim" { one_policy } else { "" }
+  var claims = copy claims_header
+  for at, id in ids {
+    match column {
+      "employer" => policies.add("p{at},{quoted(id)},2026-07-01,1,2\n")
+      "policy" => policies.add("{quoted(id)},acme,2026-07-01,1,2\n")
+      else => claims.add("{quoted(id)},p\n")
+    }
+  }
+
+  scenarios.write_file("p.csv", policies)
+  scenarios.write_file("c.csv", claims)
+  run_command(usual)
+}
+
+// This goes by the worksheets themselves, so it doesn't need to know how an id is printed.
+test "two ids that give the same worksheet when each is alone are refused together" with scenarios {
+  column = each("employer", "policy", "claim")
+  odd = ["\u{0}", "\t", "\n", "\u{7f}", "\u{92}", "\u{61c}", "\u{2028}", "\u{202e}", "\u{fffd}"]
+  ids = odd.map(char => "a{char}b c") + ["A\u{85}B c", "a\u{1b}b  c", "a\r\nb c", "a\t\tb c"]
+  with_rows("", "", "", () => {
+    sheets = ids.map(id => {
+      alone = run_with_ids(column, [id])
+      expect alone.exit_code == 0
+      if column == "employer" {
+        model.without_padding(alone.stdout.lower_ascii())
+      } else {
+        alone.stdout
+      }
+    })
+
+    for second, sheet in sheets {
+      for first in 0..second {
+        if sheets[first] != sheet { continue }
+        both = run_with_ids(column, [ids[first], ids[second]])
+        expect both.exit_code == 1 and both.stdout == ""
+        expect both.stderr.contains(".csv:{3 + ids[first].count("\n")}: {column} ")
+        expect both.stderr.contains(" looks like the one on line 2,")
+      }
+    }
+  })
+}
+
 test "blank rows, and unused columns of one name, change nothing" with scenarios {
   policy = "WC-1,Birch Bakery,2026-07-01,300000,600000\n"
   with_rows(

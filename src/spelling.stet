@@ -1,4 +1,5 @@
 // Text that's pasted or exported can differ in ways that an analyst can't see.
+import printf
 import unicode
 
 // What a person sees of an id. Two ids look the same if this is equal for both.
@@ -10,6 +11,9 @@ pub fn appearance(id: Str) -> Text {
 
   unicode.nfc(seen.trim())
 }
+
+// An id as a worksheet shows it, with U+FFFD for each control character or direction mark.
+pub fn printed(id: Str) -> Text { printf.replace_control_chars(id) }
 
 pub fn is_visible(char: Char) -> Bool {
   not (char.is_space() or char.is_unsafe_to_print() or unicode.is_default_ignorable(char))

@@ -1,11 +1,11 @@
 // Lays out an employer's rating so that an analyst can check it by hand.
-import printf { replace_control_chars }
 import unicode
 import ./formula { Fraction, Weight }
 import ./losses { Losses }
 import ./money { Cents }
 import ./plans { Band, Plan }
 import ./rating { FrozenPolicy, Rating }
+import ./spelling { printed }
 
 pub fn format(rating: Rating, plan: Plan) -> Text {
   var sections: List<Text> = [heading(rating, plan)]
@@ -19,7 +19,7 @@ pub fn format(rating: Rating, plan: Plan) -> Text {
 }
 
 fn heading(rating: Rating, plan: Plan) -> Text {
-  employer = replace_control_chars(rating.employer_id)
+  employer = printed(rating.employer_id)
   mod = two_places(rating.modification.hundredths)
   """
     Employer {employer}: modification {mod}
@@ -38,7 +38,7 @@ fn band_line(band: Band) -> Text {
 fn policy_section(policy: FrozenPolicy, medical_share: Weight?, loss_limit: Cents?) -> Text {
   var counted = List<List<Text>>(), medical = "", limited = "", left_out = ""
   for each in policy.claims {
-    id = replace_control_chars(each.id)
+    id = printed(each.id)
     if each.loss is some(loss) {
       counted.push(loss_row(id, "{loss.valued_on}", loss.parts))
       if loss.is_medical_only { medical.add(value_line(id, loss.value)) }
@@ -48,7 +48,7 @@ fn policy_section(policy: FrozenPolicy, medical_share: Weight?, loss_limit: Cent
     }
   }
 
-  var section = "Policy {replace_control_chars(policy.id)}, valued as of {policy.valuation_date}\n"
+  var section = "Policy {printed(policy.id)}, valued as of {policy.valuation_date}\n"
   section.add(loss_table(counted, policy.actual, policy.expected))
   if medical_share is some(part) and not medical.is_empty() {
     section.add("  Medical only, counted at {fraction(part)}:\n{medical}")
