@@ -34,6 +34,7 @@
 16. No worksheet comes from files in which an id is one of the placeholders that README.md lists.
 17. No worksheet comes from files in which a policy or a valuation is dated before 1901-01-01 or after
     2199-12-31.
+18. No two employers, policies or claims in a run print under the same id.
 
 ## Other rules
 - The mod follows the formula in README.md. Only a plan's band caps a loss or the mod.
@@ -73,6 +74,9 @@
   `1.E+5`, `1E-5` and `NULL` with a zero-width space after it are ordinary ids.
 - Two employers, two policies or two claims are refused if their ids differ only in invisible
   characters, in the kind of a space, or in how an accent is encoded. Either spelling alone is fine.
+- Ids are compared both as written and as printed, by the same rules. So `a<TAB>b` clashes with `a b`
+  and with `a<U+FFFD>b`, though those two are fine together. Policies and claims that print differently
+  only in capitals or in a run of spaces stay apart.
 - Capitals in an employer's id go by Unicode's simple case folding, so `É` matches `é`, but `SS`
   doesn't match `ß`, nor `İ` match `i`.
 - Columns may be in any order and their names in any case. Unused columns may share a name.

@@ -52,8 +52,9 @@ with its line, if the whole id is one of these, in any capitals:
 **Other placeholders aren't caught:** all the policies under `UNKNOWN` or `0` are rated as one employer.
 
 Two employer ids that differ only in capitals, in how many spaces stand together or in what can't be
-seen are refused, with both lines. **Other misspellings aren't caught:** `AcmeTools` and `Acme Tools`
-are two employers, each with a mod from its own policies.
+seen are refused, with both lines. So are two employers, policies or claims whose ids would print
+alike, as a worksheet shows any control character as `�`. **Other misspellings aren't caught:**
+`AcmeTools` and `Acme Tools` are two employers, each with a mod from its own policies.
 
 It exits with 1 if the data is refused, and then names the line, the file or the employer and prints
 no worksheets. It exits with 2 for a wrong option or a file that can't be read, and with 3 if output
@@ -146,6 +147,8 @@ writing the figures on a worksheet.
   The tidying (src/spelling.stet) is only tested. It evens out invisible characters, kinds of space and
   how accents are encoded, and for employers, runs of spaces too. Other look-alikes get through:
   `O'Neil` and `O’Neil` are two employers.
+- The same goes for ids once their control characters and direction marks are replaced for printing.
+  That a worksheet prints an id in just that way is only tested.
 - The store is loaded once, with every valuation and its medical-only mark just as they were read.
 
 **Rating an employer** (src/rating.stet, src/losses.stet, src/formula.stet)

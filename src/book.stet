@@ -339,6 +339,8 @@ fn refuse_split_employers(policies: Map<Text, ListedPolicy>) {
   // Ids that look the same have the same key.
   prove every one in mentions, other in mentions {
     one.id == other.id or appearance(one.id) != appearance(other.id)
+  } by {
+    prove one.id == other.id or employer_key(one.id) != employer_key(other.id)
   }
 
   // The key misses one pair of capitals. Greek's iota subscript folds to a full iota, but only the
@@ -355,10 +357,29 @@ spec fn are_apart(one: Text, other: Text) -> Bool {
   appearance(one) != appearance(other)
     and employer_key(one) != employer_key(other)
     and unicode.fold_simple(one) != unicode.fold_simple(other)
+    and employer_key(printed(one)) != employer_key(printed(other))
+    and unicode.fold_simple(printed(one)) != unicode.fold_simple(printed(other))
+}
+
+// Ids are compared both as written and as printed, since neither covers the other. A tab looks like
+// a space in a file, and like any other control character on a worksheet.
+fn refuse_look_alikes(source: Source, noun: Str, mentions: [Mention], key: fn(Str) -> Text) {
+  claim succeeds == every one in mentions, other in mentions {
+    if key(one.id) == key(other.id) or key(printed(one.id)) == key(printed(other.id)) {
+      one.id == other.id
+    }
+  }
+
+  refuse_shared_keys(source, noun, mentions, key)
+
+  // In most files every id prints as it's written, so a second pass would only take time.
+  if mentions.any(mention => printed(mention.id) != mention.id) {
+    refuse_shared_keys(source, noun, mentions, id => key(printed(id)))
+  }
 }
 
 // Ids with the same key may be meant as one or as two, and either guess could give a wrong mod.
-fn refuse_look_alikes(source: Source, noun: Str, mentions: [Mention], key: fn(Str) -> Text) {
+fn refuse_shared_keys(source: Source, noun: Str, mentions: [Mention], key: fn(Str) -> Text) {
   claim succeeds == every one in mentions, other in mentions {
     if key(one.id) == key(other.id) { one.id == other.id }
   }

@@ -683,10 +683,9 @@ test "a date that stands for a missing one doesn't lower a mod" with scenarios {
 test "two worksheets don't have the same name" with scenarios {
   second = each("O\u{fffd}Neil", "O\tNeil", "o\u{fffd}neil")
   with_rows(policies_of(["O\u{92}Neil", second]), two_claims, two_valuations, () => {
-    shown = second.replace("\t", "\\t")
     expect run_command(example_run) == refusal(
       1,
-      "p.csv:3: employer {shown} looks like the one on line 2, but its characters differ",
+      "p.csv:3: employer {second} looks like the one on line 2, but its characters differ",
     )
   })
 }
