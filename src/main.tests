@@ -745,6 +745,18 @@ test "two ids that give the same worksheet when each is alone are refused togeth
   })
 }
 
+test "a blank character doesn't split an employer, or pass for one" with scenarios {
+  (first, second, code) = each(
+    ("Acme", "Acme\u{2800}", "U+2800"),
+    ("Acme Tools", "Acme\u{3164}Tools", "U+3164"),
+    ("Acme", "\u{2800}", "U+2800"),
+  )
+  with_rows(policies_of([first, second]), two_claims, two_valuations, () => {
+    expect run_command(example_run)
+      == refusal(1, "p.csv:3: employer: can't hold the blank character {code}")
+  })
+}
+
 test "blank rows, and unused columns of one name, change nothing" with scenarios {
   policy = "WC-1,Birch Bakery,2026-07-01,300000,600000\n"
   with_rows(
