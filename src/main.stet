@@ -181,7 +181,8 @@ fn run(options: Options) {
     })
   }
 
-  // Nor is one printed if any row has a placeholder for an id, or a date outside the range.
+  // Nor is one printed if any row has a placeholder or a blank character in an id, or a date
+  // outside the range.
   claim before print_sheets(_) { book.rows_have_real_ids() }
   claim before print_sheets(_) { book.rows_have_real_dates() }
 

@@ -166,6 +166,25 @@ test "a rounded number is refused wherever an id is read, however many digits it
   }
 }
 
+const blank_codes: [Str] = ["115F", "1160", "2800", "3164", "FFA0", "FFF9", "FFFA", "FFFB"]
+
+test "a blank character is named wherever an id is read, and wherever it stands in the id" {
+  (place, code) = (each(IdPlace.all), each(blank_codes))
+  char = Char.of(u32(code.parse_digits(16) else panic("it's hex"))) else panic("it's a character")
+  id = each("*", "*a", "a*", "a*b", "a * b", "**", "a*\u{a0}", "NULL*").replace("*", "{char}")
+  expect place.problem(id) == "{place.column}: can't hold the blank character U+{code}"
+}
+
+test "of all the characters, just those blanks can't be inside an id" {
+  var refused = List<Text>()
+  for code in 0..=0x10ffff {
+    char = Char.of(u32(code)) else continue
+    if Id.of("a{char}b") is none { refused.push(code.hex(4).upper_ascii()) }
+  }
+
+  expect refused == blank_codes.map(code => "{code}")
+}
+
 test "a date is refused just if it's outside the range as written, wherever one is read" {
   (source, row, column) =
     each((Source.policies, "p,e,*,1,1", "valuation_date"), (Source.valuations, "c,*,1", "date"))

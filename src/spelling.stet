@@ -19,6 +19,11 @@ pub fn is_visible(char: Char) -> Bool {
   not (char.is_space() or char.is_unsafe_to_print() or unicode.is_default_ignorable(char))
 }
 
+// These show as a gap or as nothing, depending on the font, so no one comparison suits them.
+pub fn is_filler(char: Char) -> Bool {
+  char is '\u{115f}' | '\u{1160}' | '\u{2800}' | '\u{3164}' | '\u{ffa0}' | '\u{fff9}'..='\u{fffb}'
+}
+
 // Two employers' ids may be one name, typed in two ways, if this is equal for both.
 pub fn employer_key(id: Str) -> Text { without_slips(appearance(id)) }
 
