@@ -31,7 +31,8 @@
 14. A medical-only claim never counts for more than it would without `--medical-share`, and every other
     claim counts for the same.
 15. A share of 1 gives the same worksheets as no share does, apart from the lists of medical-only claims.
-16. No worksheet comes from files in which an id is one of the placeholders that README.md lists.
+16. No worksheet comes from files in which an id is one of the placeholders that README.md lists, or
+    holds one of the blank characters that it lists.
 17. No worksheet comes from files in which a policy or a valuation is dated before 1901-01-01 or after
     2199-12-31.
 18. No two employers, policies or claims in a run print under the same id.

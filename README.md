@@ -51,10 +51,14 @@ with its line, if the whole id is one of these, in any capitals:
 
 **Other placeholders aren't caught:** all the policies under `UNKNOWN` or `0` are rated as one employer.
 
+An id is also refused if it holds one of the blank characters U+115F, U+1160, U+2800, U+3164, U+FFA0,
+U+FFF9, U+FFFA or U+FFFB. The message gives its line, and names the character.
+
 Two employer ids that differ only in capitals, in how many spaces stand together or in what can't be
 seen are refused, with both lines. So are two employers, policies or claims whose ids would print
-alike, as a worksheet shows any control character as `�`. **Other misspellings aren't caught:**
-`AcmeTools` and `Acme Tools` are two employers, each with a mod from its own policies.
+alike, as a worksheet shows any control character as `�`. **Other misspellings and look-alikes
+still get through:** `AcmeTools` and `Acme Tools` are two employers, each with a mod from its own
+policies. So are `O'Neil` and `O’Neil`, with two kinds of apostrophe.
 
 It exits with 1 if the data is refused, and then names the line, the file or the employer and prints
 no worksheets. It exits with 2 for a wrong option or a file that can't be read, and with 3 if output
@@ -126,8 +130,8 @@ writing the figures on a worksheet.
 - If a control total is given, the amounts that were read from that file add up to exactly that total
   before any worksheet is printed. That doesn't show that the files are whole: a lost row valued at
   zero changes no total, and the claims file and the plan have none.
-- No worksheet is printed if an id that was read from any row is a placeholder. Which ids count as
-  placeholders (src/spelling.stet) is only tested.
+- No worksheet is printed if an id that was read from any row is a placeholder or holds a blank
+  character. That those are just the ones listed above (src/spelling.stet) is only tested.
 - Nor is one printed if a date that was read from any row is before 1901-01-01 or after 2199-12-31.
 
 **The plan** (src/plans.stet)

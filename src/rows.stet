@@ -4,7 +4,7 @@ import time { Date }
 import unicode
 import ./formula { Factor, Fraction, MaxMod, Weight }
 import ./money { Cents, WrittenCents }
-import ./spelling { is_placeholder, is_visible }
+import ./spelling { is_filler, is_placeholder, is_visible }
 
 // A file, with the columns that it always needs.
 pub table Source | columns: [Str] {
@@ -24,7 +24,10 @@ pub fn Problem.new(source: Source, line: Int, take message: Text) -> Problem {
 // Plain spaces around a cell are dropped before this is tested. An id has to have something to see,
 // and no other kind of space, such as a no-break space, at its ends.
 pub type Id = Text
-  where it.chars.any(is_visible) and unicode.trim(it) == it and not is_placeholder(it)
+  where it.chars.any(is_visible)
+    and unicode.trim(it) == it
+    and not is_placeholder(it)
+    and not it.chars.any(is_filler)
 
 // An export writes a date such as 1900-01-01 or 9999-12-31 where it has none.
 pub type PlausibleDate = Date where 1901 <= it.year <= 2199
@@ -182,6 +185,10 @@ fn Reader.id(self, column: Str) -> Id {
 }
 
 fn why_not_an_id(cell: Str) -> Text {
+  if cell.chars.first_where(is_filler) is some(filler) {
+    return "can't hold the blank character U+{Int(filler).hex(4).upper_ascii()}"
+  }
+
   if is_placeholder(cell) {
     return "{cell} is a placeholder or a rounded number, not an id"
   }
