@@ -85,6 +85,43 @@ test "a date with midnight or a zone after it is the day as written" {
   expect problem_in("{valuations_header}c,2026-01-31 12:00:00,1\n").starts_with("2: date: ")
 }
 
+test "any midnight may be followed by any zone, and no other time or zone is read" {
+  fractions = ["", ".", ".0", ".000", ".0000000", ".{"0".repeat(40)}"]
+  midnights = [""] + fractions.flat_map(zeros => ["T00:00:00{zeros}", " 00:00:00{zeros}"])
+  other_times: List<Text> = [
+    "T00:00:01",
+    "T00:01:00",
+    " 05:00:00",
+    "T24:00:00",
+    "T00:00:00.001",
+    "T00:00:00.0000000001",
+    "T00:00",
+    "t00:00:00",
+    "00:00:00",
+    "T",
+    "\u{e9}",
+  ]
+
+  zones: List<Text> = ["", "Z", "+00:00", "-00:00", "-05:00", "+05:45", "+23:59", "-23:59"]
+  other_zones: List<Text> = [
+    "z", " Z", " +05:00", "UTC", "+", "+05", "+0500", "+24:00", "-05:60", "ZZ", "Z+05:00",
+    "-05:00Z", "ZT00:00:00", "Z\"",
+  ]
+
+  for time_of_day in midnights + other_times {
+    for zone in zones + other_zones {
+      cell = "2026-01-31{time_of_day}{zone}".replace("\"", "\"\"")
+      text = "{valuations_header}c,\"{cell}\",1\n"
+      if midnights.has(time_of_day) and zones.has(zone) {
+        expect read_valuations(text).map(((_, row)) => row.date) == [date("2026-01-31")]
+        expect problem_in(text.replace("01-31", "02-31")).starts_with("2: date: ")
+      } else {
+        expect problem_in(text) == "2: date: must be a date, such as 2026-01-02"
+      }
+    }
+  }
+}
+
 // Each place where an id is read, with a row that has a * there.
 table IdPlace    | source: Source | column: Str | row: Str {
   policy         | :policies      | "policy"    | "*,e,2026-01-31,1,1"
@@ -188,7 +225,7 @@ test "of all the characters, just those blanks can't be inside an id" {
 test "a date is refused just if it's outside the range as written, wherever one is read" {
   (source, row, column) =
     each((Source.policies, "p,e,*,1,1", "valuation_date"), (Source.valuations, "c,*,1", "date"))
-  suffix = each("", "T00:00:00", "+14:00", "-12:00")
+  suffix = each("", "T00:00:00", "+14:00", "-12:00", "T00:00:00+14:00", " 00:00:00-12:00")
   for year in 0..=9999 {
     for day in ["{year.zero_pad(4)}-01-01", "{year.zero_pad(4)}-12-31"] {
       problem = problem_with(source, row, "{day}{suffix}")
