@@ -64,8 +64,9 @@
   limited.
 - A file's sum of 2^63 cents or more matches no control total, and is fine without one.
 - An employer with no expected losses can't be rated if its ballast is zero, and the run is refused.
-- A date may be followed by `T00:00:00` or ` 00:00:00`, or by a zone such as `Z` or `-05:00`, and
-  means the day as written. Any other time of day is refused.
+- A date may be followed by midnight, by a zone, or by midnight and then a zone, and means the day as
+  written. Midnight is `T00:00:00` or ` 00:00:00`, perhaps with a point and zeros. A zone is `Z`, or an
+  offset such as `-05:00`. Any other time of day is refused.
 - Today's date plays no part, so a valuation date in the future, up to 2199-12-31, takes the latest
   value in the file.
 - Policy and claim ids are case-sensitive. Spaces around a cell are dropped. An id that begins or ends

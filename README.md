@@ -21,9 +21,10 @@ header row. Blank rows and other columns are ignored.
 | Claims | `claim`, `policy` |
 | Valuations | `claim`, `date`, `value_cents` (the claim's whole value on that date) |
 
-Dates are written as 2026-07-01. One before 1901-01-01 or after 2199-12-31 is refused with its line,
-even on a row that wouldn't count, since exports write such dates for missing ones. **A wrong date
-inside that range isn't caught,** such as 1970-01-01, or 2052 typed for 2025.
+Dates are written as 2026-07-01, perhaps with midnight, a zone or both, as in `2026-07-01T00:00:00Z`.
+One before 1901-01-01 or after 2199-12-31 is refused with its line, even on a row that wouldn't count,
+since exports write such dates for missing ones. **A wrong date inside that range isn't caught,** such
+as 1970-01-01, or 2052 typed for 2025.
 
 **Amounts go in as whole cents,** in the options too, and worksheets show them as dollars and cents.
 The weight is from 0 to 1, with up to four decimal places.

@@ -204,11 +204,26 @@ fn Reader.date(self, column: Str) -> PlausibleDate {
   PlausibleDate.of(date) else fail @problem("{column}: must be from 1901-01-01 to 2199-12-31")
 }
 
+const zone_starts = ascii_set("Z+-")
+
+// A date may have midnight after it, a zone, or both. csv doesn't read both, so it's given each in
+// turn.
+fn exported_date(cell: Str) -> Date? {
+  day = cell.first_bytes("2026-01-02".size)
+  rest = cell[day.size..]
+  if rest.find_in(zone_starts) is some(at) and at > 0 {
+    _ = try csv_date("{day}{rest[at..]}")
+    return csv_date("{day}{rest[..at]}")
+  }
+
+  csv_date(cell)
+}
+
 data DateCell { date: Date }
 DateCell is csv.Csv
 
-// csv also reads a date that has midnight or a zone after it, but only as a row's cell.
-fn exported_date(cell: Str) -> Date? {
+// csv reads a date that has midnight or a zone after it, but only as a row's cell.
+fn csv_date(cell: Str) -> Date? {
   text = "\"{cell.replace("\"", "\"\"")}\""
   var row = csv.reader(text, ',')
   {
