@@ -1,9 +1,7 @@
 # Notes
 
 ## Open questions
-- Which row says whether a claim is medical-only, if its rows differ? That isn't specified. The program
-  goes by the valuation that gives the claim its frozen value, so nothing that's learned after the
-  policy's valuation date changes a mod. Two rows for one claim and day that disagree are refused.
+None.
 
 ## Rules that must always hold
 1. A claim's value is its last valuation on or before its policy's valuation date, never a later one.

@@ -827,6 +827,51 @@ test "midnight with a zone is the day as written, and ids near a placeholder are
   })
 }
 
+test "the frozen valuation gives the mark, and one odd spelling alone is rated" with scenarios {
+  valuations = """
+    claim,date,value_cents,medical_only
+    C1,2024-10-01,50000,yes
+    C1,2025-01-01,100000,no
+    C1,2025-07-02,100000,yes
+    C2,2024-10-01,900000,no
+    C2,2025-07-01,2000000,yes
+    C2,2025-07-02,2000000,no
+
+    """
+  with_rows(policies_of(["O\u{92}Neil"]), two_claims, "", () => {
+    scenarios.write_file("v.csv", valuations)
+    outcome = run_command("{example_run} --medical-share 0.3")
+    expect outcome.stderr == "" and outcome.exit_code == 0
+    expect outcome.stdout == """
+      Employer O\u{fffd}Neil: modification 0.94
+      Amounts are in dollars. The split point is 18,500.00.
+
+      Policy P1, valued as of 2025-07-01
+        Claim     Valued on        Loss   Primary     Excess
+        C1        2025-01-01   1,000.00  1,000.00       0.00
+        C2        2025-07-01   6,000.00  6,000.00       0.00
+        Actual                 7,000.00  7,000.00       0.00
+        Expected              24,000.00  7,000.00  17,000.00
+        Medical only, counted at 0.3:
+          C2, valued at 20,000.00
+
+      All policies
+                         Loss   Primary     Excess
+        Actual       7,000.00  7,000.00       0.00
+        Expected    24,000.00  7,000.00  17,000.00
+
+      Calculation
+        Actual primary      7,000.00
+        Weighted excess    13,600.00  0.2 x 0.00 + 0.8 x 17,000.00
+        Ballast            30,000.00
+        Adjusted actual    50,600.00  the sum of those three
+        Adjusted expected  54,000.00  expected loss + ballast
+        Modification            0.94  adjusted actual / adjusted expected
+
+      """
+  })
+}
+
 test "blank rows, and unused columns of one name, change nothing" with scenarios {
   policy = "WC-1,Birch Bakery,2026-07-01,300000,600000\n"
   with_rows(
