@@ -2,7 +2,7 @@ import ./helpers { claims_header, date, marked_header, policies_header, valuatio
 
 const one_policy = "p,acme,2026-07-01,1,2\n"
 
-fn book_of(policies: Str, claims: Str, valuations: Str) -> Book {
+pub fn book_of(policies: Str, claims: Str, valuations: Str) -> Book {
   Book.read(policies_header + policies, claims_header + claims, valuations_header + valuations)
 }
 

@@ -66,3 +66,5 @@ pub const claims_header = "claim,policy\n"
 pub const valuations_header = "claim,date,value_cents\n"
 pub const marked_header = "claim,date,value_cents,medical_only\n"
 pub const plan_header = "from_cents,below_cents,weight,ballast_cents,loss_limit_cents,max_mod\n"
+
+pub fn quoted(cell: Str) -> Text { "\"{cell.replace("\"", "\"\"")}\"" }

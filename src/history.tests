@@ -2,7 +2,7 @@
 import random
 import ./helpers { Day, date, look_alike_ids }
 
-fn valued(claim_id: Str, day: Str, value: Cents) -> Valuation {
+pub fn valued(claim_id: Str, day: Str, value: Cents) -> Valuation {
   Valuation { claim_id, valued_on: date(day), value }
 }
 

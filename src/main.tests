@@ -1,39 +1,20 @@
 // These tests run the real main and the real Rust store on a simulated machine.
 import random
 import server/scenarios { CommandResult, run_command, start_command }
+import ./end_to_end/runs {
+  example_bands, example_claims, example_file, example_marked_valuations, example_plan_run,
+  example_policies, example_run, example_valuations, files, one_policy, policies_of, refusal,
+  two_claims, two_valuations, usual, with_plan, with_rows, write_plan,
+}
 import ./helpers {
-  Day, claims_header, look_alike_ids, marked_header, plan_header, policies_header,
+  quoted, Day, claims_header, look_alike_ids, marked_header, plan_header, policies_header,
   valuations_header,
 }
 import ./model { Amount, ModelBand, ModelClaim, ModelPlan, ModelPolicy, ModelValue, TenThousandths }
 import ./money { Cents }
 import ./rows
 
-const files = "p.csv c.csv v.csv"
-const usual = "{files} --split-point 500 --weight 0.25 --ballast 1000"
-const with_plan = "{files} --split-point 500 --plan plan.csv"
-const one_policy = "p,acme,2026-07-01,200,400\n"
 const two_to_the_63 = "9223372036854775808"
-
-// Runs a test's commands on a machine whose three files have these rows.
-fn with_rows(policies: Str, claims: Str, valuations: Str, scene: fn()) {
-  scenarios.run(
-    main,
-    autostart: false,
-    files: [
-      ("p.csv", policies_header + policies),
-      ("c.csv", claims_header + claims),
-      ("v.csv", valuations_header + valuations),
-    ],
-    scene,
-  )
-}
-
-fn write_plan(bands: Str) { scenarios.write_file("plan.csv", plan_header + bands) }
-
-fn refusal(exit_code: u8, message: Str) -> CommandResult {
-  CommandResult { exit_code, stderr: "mods: {message}\n" }
-}
 
 fn wrong_total(file: Str, sum: i128, total: Int) -> CommandResult {
   refusal(1, "{file}: the rows add up to {sum} cents, but the control total is {total}")
@@ -145,7 +126,7 @@ test "a bad plan is refused, even where no employer is affected" with scenarios 
     ),
   )
   with_rows(each("", example_policies), "", "", () => {
-    write_plan("{lower_bands}{last_row}\n")
+    write_plan("{example_bands.lines()[..2].join("\n")}\n{last_row}\n")
     expect run_command(example_plan_run) == refusal(1, message)
   })
 }
@@ -190,42 +171,13 @@ test "a reader that goes away ends the tool with 141" with scenarios {
   })
 }
 
-const example_run = "{files} --split-point 1850000 --weight 0.2 --ballast 3000000"
-const example_plan_run = "{files} --split-point 1850000 --plan plan.csv"
-
-const lower_bands =
-  "0,5000000,0.05,2500000,4000000,1.4\n5000000,25000000,0.2,3000000,5000000,1.50\n"
-
-const top_band = "25000000,,0.45,9000000,,\n"
-const example_policies = """
-  WC-2023-17,Acme Tools,2025-07-01,700000,1700000
-  WC-2024-17,Acme Tools,2026-07-01,800000,1800000
-  WC-2024-52,Birch Bakery,2026-04-01,300000,600000
-
-  """
-
-const example_claims = "C-101,WC-2023-17\nC-102,WC-2023-17\nC-201,WC-2024-17\nC-202,WC-2024-17\n"
-const example_valuations = """
-  C-101,2024-03-15,2500000
-  C-101,2025-07-01,6000000
-  C-101,2026-02-10,9500000
-  C-102,2024-09-30,120050
-  C-201,2025-05-20,500000
-  C-201,2026-06-30,329950
-  C-202,2026-07-02,4000000
-
-  """
-
-const example_worksheets: [u8] = embed "../example/worksheets.txt"
-const example_plan_worksheets: [u8] = embed "../example/plan_worksheets.txt"
-
 test "the example is rated under a plan, and its totals are of the values as written"
     with scenarios {
   with_rows(example_policies, example_claims, example_valuations, () => {
-    write_plan(top_band + lower_bands)
+    write_plan(example_bands.lines().reversed().join("\n"))
     outcome = run_command("{example_plan_run} --values-total 22950000 --expected-total 5900000")
     expect outcome.exit_code == 0 and outcome.stderr == ""
-    expect outcome.stdout.bytes == example_plan_worksheets
+    expect outcome.stdout == example_file("plan_worksheets.txt")
   })
 }
 
@@ -237,7 +189,7 @@ test "a plan of one plain band only adds the band's line to the example" with sc
     )
     above = "The split point is 18,500.00.\n"
     band = "Band: 0.00 and up. Loss limit: none. Maximum mod: none.\n"
-    stdout = example_worksheets.utf8_lossy().replace(above, "{above}{band}")
+    stdout = example_file("worksheets.txt").replace(above, "{above}{band}")
     expect run_command(example_plan_run) == CommandResult { stdout }
   })
 }
@@ -260,7 +212,7 @@ test "a small employer's large claims are limited, and its mod is capped" with s
     "B-3,WC-2024-52\nB-2,WC-2024-52\nB-1,WC-2024-52\nB-4,WC-2024-52\n",
     valuations,
     () => {
-      write_plan(lower_bands + top_band)
+      write_plan(example_bands)
       outcome = run_command(example_plan_run)
       expect outcome.exit_code == 0 and outcome.stderr == ""
       expect outcome.stdout == """
@@ -315,7 +267,7 @@ test "a claim at the limit and a mod at the maximum aren't marked" with scenario
 
     """
   with_rows(policies, "K-1,P-1\nK-2,P-2\nK-3,P-2\nK-4,P-3\n", valuations, () => {
-    write_plan(lower_bands + top_band)
+    write_plan(example_bands)
     outcome = run_command(example_plan_run)
     expect outcome.exit_code == 0 and outcome.stderr == ""
     expect outcome.stdout == """
@@ -378,38 +330,40 @@ test "a claim at the limit and a mod at the maximum aren't marked" with scenario
   })
 }
 
-const marked_valuations: [u8] = embed "../example/marked_valuations.csv"
-const example_medical_worksheets: [u8] = embed "../example/medical_worksheets.txt"
+const mark_first_header = "Medical_Only,claim,date,value_cents\n"
 const cedar_policy = "WC-7,Cedar Mill,2026-07-01,2000000,4000000\n"
 
 test "the example is rated with a share, and its total is of the values as written" with scenarios {
-  with_rows(example_policies, example_claims, "", () => {
-    scenarios.write_file("v.csv", marked_valuations)
+  with_rows(example_policies, example_claims, example_marked_valuations, marked_header, () => {
     expect run_command("{example_run} --medical-share 0.3 --values-total 22950000")
-      == CommandResult { stdout: example_medical_worksheets.utf8_lossy() }
+      == CommandResult { stdout: example_file("medical_worksheets.txt") }
   })
 }
 
 test "without a share, medical_only is an unused column" with scenarios {
-  with_rows(example_policies, example_claims, "", () => {
-    scenarios.write_file("v.csv", marked_valuations.replace("120050,yes", "120050,maybe"))
-    expect run_command(example_run) == CommandResult { stdout: example_worksheets.utf8_lossy() }
+  valuations = example_marked_valuations.replace("120050,yes", "120050,maybe")
+  with_rows(example_policies, example_claims, valuations, marked_header, () => {
+    expect run_command(example_run) == CommandResult { stdout: example_file("worksheets.txt") }
   })
 }
 
 test "a share needs the medical_only column, with a cell on every row" with scenarios {
-  with_rows(example_policies, example_claims, example_valuations, () => {
-    command = "{example_run} --medical-share 0.3"
-    expect run_command(command) == refusal(1, "v.csv:1: there's no column named medical_only")
-    scenarios.write_file("v.csv", marked_valuations.replace("9500000,no", "9500000,"))
-    expect run_command(command) == refusal(1, "v.csv:4: medical_only: must be yes or no")
+  (header, valuations, message) = each(
+    (valuations_header, copy example_valuations, "v.csv:1: there's no column named medical_only"),
+    (
+      marked_header,
+      example_marked_valuations.replace("9500000,no", "9500000,"),
+      "v.csv:4: medical_only: must be yes or no",
+    ),
+  )
+  with_rows(example_policies, example_claims, valuations, header, () => {
+    expect run_command("{example_run} --medical-share 0.3") == refusal(1, message)
   })
 }
 
 test "a share that isn't written as a weight is a wrong option" with scenarios {
   share = each("30", "30%", "1.0001", "-0.3", "0.12345", "none", "", "0.3 --medical-share 0.3")
-  with_rows(example_policies, example_claims, "", () => {
-    scenarios.write_file("v.csv", marked_valuations)
+  with_rows(example_policies, example_claims, example_marked_valuations, marked_header, () => {
     outcome = run_command("{example_run} --medical-share {share}")
     expect outcome.exit_code == 2 and outcome.stdout == ""
     expect outcome.stderr.lines()[0].contains("--medical-share")
@@ -418,7 +372,6 @@ test "a share that isn't written as a weight is a wrong option" with scenarios {
 
 test "a share is rounded to a cent, and then split" with scenarios {
   valuations = """
-    Medical_Only,claim,date,value_cents
     NO,N-1,2026-03-31,123455
     yes,M-4,2026-03-31,0
     yes,M-3,2026-03-31,10000000
@@ -426,49 +379,53 @@ test "a share is rounded to a cent, and then split" with scenarios {
     YES,M-1,2026-03-31,123455
 
     """
-  with_rows(cedar_policy, "M-1,WC-7\nM-2,WC-7\nM-3,WC-7\nM-4,WC-7\nN-1,WC-7\n", "", () => {
-    scenarios.write_file("v.csv", valuations)
-    outcome = run_command("{example_run} --medical-share 0.3000")
-    expect outcome.exit_code == 0 and outcome.stderr == ""
-    expect outcome.stdout == """
-      Employer Cedar Mill: modification 0.94
-      Amounts are in dollars. The split point is 18,500.00.
+  with_rows(
+    cedar_policy,
+    "M-1,WC-7\nM-2,WC-7\nM-3,WC-7\nM-4,WC-7\nN-1,WC-7\n",
+    valuations,
+    mark_first_header,
+    () => {
+      outcome = run_command("{example_run} --medical-share 0.3000")
+      expect outcome.exit_code == 0 and outcome.stderr == ""
+      expect outcome.stdout == """
+        Employer Cedar Mill: modification 0.94
+        Amounts are in dollars. The split point is 18,500.00.
 
-      Policy WC-7, valued as of 2026-07-01
-        Claim     Valued on        Loss    Primary     Excess
-        M-1       2026-03-31     370.37     370.37       0.00
-        M-2       2026-03-31     370.36     370.36       0.00
-        M-3       2026-03-31  30,000.00  18,500.00  11,500.00
-        M-4       2026-03-31       0.00       0.00       0.00
-        N-1       2026-03-31   1,234.55   1,234.55       0.00
-        Actual                31,975.28  20,475.28  11,500.00
-        Expected              60,000.00  20,000.00  40,000.00
-        Medical only, counted at 0.3:
-          M-1, valued at 1,234.55
-          M-2, valued at 1,234.54
-          M-3, valued at 100,000.00
-          M-4, valued at 0.00
+        Policy WC-7, valued as of 2026-07-01
+          Claim     Valued on        Loss    Primary     Excess
+          M-1       2026-03-31     370.37     370.37       0.00
+          M-2       2026-03-31     370.36     370.36       0.00
+          M-3       2026-03-31  30,000.00  18,500.00  11,500.00
+          M-4       2026-03-31       0.00       0.00       0.00
+          N-1       2026-03-31   1,234.55   1,234.55       0.00
+          Actual                31,975.28  20,475.28  11,500.00
+          Expected              60,000.00  20,000.00  40,000.00
+          Medical only, counted at 0.3:
+            M-1, valued at 1,234.55
+            M-2, valued at 1,234.54
+            M-3, valued at 100,000.00
+            M-4, valued at 0.00
 
-      All policies
-                         Loss    Primary     Excess
-        Actual      31,975.28  20,475.28  11,500.00
-        Expected    60,000.00  20,000.00  40,000.00
+        All policies
+                           Loss    Primary     Excess
+          Actual      31,975.28  20,475.28  11,500.00
+          Expected    60,000.00  20,000.00  40,000.00
 
-      Calculation
-        Actual primary     20,475.28
-        Weighted excess    34,300.00  0.2 x 11,500.00 + 0.8 x 40,000.00
-        Ballast            30,000.00
-        Adjusted actual    84,775.28  the sum of those three
-        Adjusted expected  90,000.00  expected loss + ballast
-        Modification            0.94  adjusted actual / adjusted expected
+        Calculation
+          Actual primary     20,475.28
+          Weighted excess    34,300.00  0.2 x 11,500.00 + 0.8 x 40,000.00
+          Ballast            30,000.00
+          Adjusted actual    84,775.28  the sum of those three
+          Adjusted expected  90,000.00  expected loss + ballast
+          Modification            0.94  adjusted actual / adjusted expected
 
-      """
-  })
+        """
+    },
+  )
 }
 
 test "the limit applies to the reduced amount" with scenarios {
   valuations = """
-    Medical_Only,claim,date,value_cents
     no,N-2,2026-07-02,70000
     no,N-1,2026-03-31,6000000
     yes,M-3,2026-03-31,20000002
@@ -476,61 +433,64 @@ test "the limit applies to the reduced amount" with scenarios {
     yes,M-1,2026-03-31,20000000
 
     """
-  with_rows(cedar_policy, "M-1,WC-7\nM-2,WC-7\nM-3,WC-7\nN-1,WC-7\nN-2,WC-7\n", "", () => {
-    scenarios.write_file("v.csv", valuations)
-    write_plan(lower_bands + top_band)
-    outcome = run_command("{example_plan_run} --medical-share 0.25")
-    expect outcome.exit_code == 0 and outcome.stderr == ""
-    expect outcome.stdout == """
-      Employer Cedar Mill: modification 1.50
-      Amounts are in dollars. The split point is 18,500.00.
-      Band: 50,000.00 to below 250,000.00. Loss limit: 50,000.00. Maximum mod: 1.50.
+  with_rows(
+    cedar_policy,
+    "M-1,WC-7\nM-2,WC-7\nM-3,WC-7\nN-1,WC-7\nN-2,WC-7\n",
+    valuations,
+    mark_first_header,
+    () => {
+      write_plan(example_bands)
+      outcome = run_command("{example_plan_run} --medical-share 0.25")
+      expect outcome.exit_code == 0 and outcome.stderr == ""
+      expect outcome.stdout == """
+        Employer Cedar Mill: modification 1.50
+        Amounts are in dollars. The split point is 18,500.00.
+        Band: 50,000.00 to below 250,000.00. Loss limit: 50,000.00. Maximum mod: 1.50.
 
-      Policy WC-7, valued as of 2026-07-01
-        Claim     Valued on         Loss    Primary      Excess
-        M-1       2026-03-31   50,000.00  18,500.00   31,500.00
-        M-2       2026-03-31   50,000.00  18,500.00   31,500.00
-        M-3       2026-03-31   50,000.00  18,500.00   31,500.00
-        N-1       2026-03-31   50,000.00  18,500.00   31,500.00
-        Actual                200,000.00  74,000.00  126,000.00
-        Expected               60,000.00  20,000.00   40,000.00
-        Medical only, counted at 0.25:
-          M-1, valued at 200,000.00
-          M-2, valued at 200,000.01
-          M-3, valued at 200,000.02
-        Limited to 50,000.00:
-          M-3, valued at 200,000.02
-          N-1, valued at 60,000.00
-        Left out, with no valuation by 2026-07-01:
-          N-2
+        Policy WC-7, valued as of 2026-07-01
+          Claim     Valued on         Loss    Primary      Excess
+          M-1       2026-03-31   50,000.00  18,500.00   31,500.00
+          M-2       2026-03-31   50,000.00  18,500.00   31,500.00
+          M-3       2026-03-31   50,000.00  18,500.00   31,500.00
+          N-1       2026-03-31   50,000.00  18,500.00   31,500.00
+          Actual                200,000.00  74,000.00  126,000.00
+          Expected               60,000.00  20,000.00   40,000.00
+          Medical only, counted at 0.25:
+            M-1, valued at 200,000.00
+            M-2, valued at 200,000.01
+            M-3, valued at 200,000.02
+          Limited to 50,000.00:
+            M-3, valued at 200,000.02
+            N-1, valued at 60,000.00
+          Left out, with no valuation by 2026-07-01:
+            N-2
 
-      All policies
-                          Loss    Primary      Excess
-        Actual      200,000.00  74,000.00  126,000.00
-        Expected     60,000.00  20,000.00   40,000.00
+        All policies
+                            Loss    Primary      Excess
+          Actual      200,000.00  74,000.00  126,000.00
+          Expected     60,000.00  20,000.00   40,000.00
 
-      Calculation
-        Actual primary      74,000.00
-        Weighted excess     57,200.00  0.2 x 126,000.00 + 0.8 x 40,000.00
-        Ballast             30,000.00
-        Adjusted actual    161,200.00  the sum of those three
-        Adjusted expected   90,000.00  expected loss + ballast
-        Before maximum           1.79  adjusted actual / adjusted expected
-        Modification             1.50  the band's maximum
+        Calculation
+          Actual primary      74,000.00
+          Weighted excess     57,200.00  0.2 x 126,000.00 + 0.8 x 40,000.00
+          Ballast             30,000.00
+          Adjusted actual    161,200.00  the sum of those three
+          Adjusted expected   90,000.00  expected loss + ballast
+          Before maximum           1.79  adjusted actual / adjusted expected
+          Modification             1.50  the band's maximum
 
-      """
-  })
+        """
+    },
+  )
 }
 
 test "a share of 0 still lists the claim" with scenarios {
   valuations = """
-    Medical_Only,claim,date,value_cents
     no,N-1,2026-03-31,2500000
     yes,M-1,2026-03-31,2500000
 
     """
-  with_rows(cedar_policy, "M-1,WC-7\nN-1,WC-7\n", "", () => {
-    scenarios.write_file("v.csv", valuations)
+  with_rows(cedar_policy, "M-1,WC-7\nN-1,WC-7\n", valuations, mark_first_header, () => {
     outcome = run_command("{example_run} --medical-share 0")
     expect outcome.exit_code == 0 and outcome.stderr == ""
     expect outcome.stdout == """
@@ -564,18 +524,15 @@ test "a share of 0 still lists the claim" with scenarios {
 }
 
 test "a claim is medical-only just if its frozen valuation says so" with scenarios {
-  with_rows(one_policy, "a,p\nb,p\n", "", () => {
-    scenarios.write_file(
-      "v.csv",
-      """
-        {marked_header}a,2026-01-01,100,no
-        a,2026-07-01,200,yes
-        a,2026-07-02,200,no
-        b,2026-01-01,100,yes
-        b,2026-07-01,300,no
-        b,2026-07-02,300,yes
-        """,
-    )
+  valuations = """
+    a,2026-01-01,100,no
+    a,2026-07-01,200,yes
+    a,2026-07-02,200,no
+    b,2026-01-01,100,yes
+    b,2026-07-01,300,no
+    b,2026-07-02,300,yes
+    """
+  with_rows(one_policy, "a,p\nb,p\n", valuations, marked_header, () => {
     expect run_command("{usual} --medical-share 0.5").stdout.lines()[5..12] == [
       "  a         2026-07-01  1.00     1.00    0.00",
       "  b         2026-07-01  3.00     3.00    0.00",
@@ -608,7 +565,7 @@ test "totals that match change nothing, and count late and repeated rows" with s
   with_rows(example_policies, example_claims, repeated, () => {
     outcome = run_command("{example_run} --values-total 23070050 --expected-total 5900000")
     expect outcome.exit_code == 0 and outcome.stderr == ""
-    expect outcome.stdout.bytes == example_worksheets
+    expect outcome.stdout == example_file("worksheets.txt")
   })
 }
 
@@ -647,16 +604,6 @@ test "other spellings stay apart and print as written, as do policies and claims
         ]
     },
   )
-}
-
-const two_claims = "C1,P1\nC2,P1\n"
-const two_valuations = "C1,2025-01-01,100000\nC2,2025-01-01,6000000\n"
-
-// Like policies, P1 and on, one for each employer.
-fn policies_of(employers: [Str]) -> Text {
-  List
-    .filled_by(employers.size, at => "P{at + 1},{employers[at]},2025-07-01,700000,1700000\n")
-    .join("")
 }
 
 test "strangers aren't rated as one employer under an export's placeholder" with scenarios {
@@ -829,7 +776,6 @@ test "midnight with a zone is the day as written, and ids near a placeholder are
 
 test "the frozen valuation gives the mark, and one odd spelling alone is rated" with scenarios {
   valuations = """
-    claim,date,value_cents,medical_only
     C1,2024-10-01,50000,yes
     C1,2025-01-01,100000,no
     C1,2025-07-02,100000,yes
@@ -838,8 +784,7 @@ test "the frozen valuation gives the mark, and one odd spelling alone is rated" 
     C2,2025-07-02,2000000,no
 
     """
-  with_rows(policies_of(["O\u{92}Neil"]), two_claims, "", () => {
-    scenarios.write_file("v.csv", valuations)
+  with_rows(policies_of(["O\u{92}Neil"]), two_claims, valuations, marked_header, () => {
     outcome = run_command("{example_run} --medical-share 0.3")
     expect outcome.stderr == "" and outcome.exit_code == 0
     expect outcome.stdout == """
@@ -983,8 +928,6 @@ test "a sum of 2^63 or more matches nothing, and is fine without its option" wit
     },
   )
 }
-
-fn quoted(id: Str) -> Text { "\"{id.replace("\"", "\"\"")}\"" }
 
 // Writes the three files. The seed picks the order of the rows, which valuations are repeated, and
 // whether medical_only is there when it isn't needed.

@@ -2,12 +2,9 @@ import sim
 import tasks
 import ./formula { Terms, Weight }
 import ./helpers { date }
+import ./history { valued }
 
 const plan = Plan.flat(500, Terms { weight: 0.5, ballast: 1000 })
-
-fn valued(claim_id: Str, day: Str, value: Cents) -> Valuation {
-  Valuation { claim_id, valued_on: date(day), value }
-}
 
 fn policy(id: Str, day: Str, take claim_ids: List<Text>) -> Policy {
   Policy { id, valuation_date: date(day), expected: Losses.of_parts(200, 300), claim_ids }

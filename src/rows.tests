@@ -1,5 +1,5 @@
 import random
-import ./helpers { date, valuations_header }
+import ./helpers { date, quoted, valuations_header }
 
 // Returns the rows with their line numbers.
 fn read_valuations(text: Str) -> List<(Int, ValuationRow)> {
@@ -110,8 +110,7 @@ test "any midnight may be followed by any zone, and no other time or zone is rea
 
   for time_of_day in midnights + other_times {
     for zone in zones + other_zones {
-      cell = "2026-01-31{time_of_day}{zone}".replace("\"", "\"\"")
-      text = "{valuations_header}c,\"{cell}\",1\n"
+      text = "{valuations_header}c,{quoted("2026-01-31{time_of_day}{zone}")},1\n"
       if midnights.has(time_of_day) and zones.has(zone) {
         expect read_valuations(text).map(((_, row)) => row.date) == [date("2026-01-31")]
         expect problem_in(text.replace("01-31", "02-31")).starts_with("2: date: ")

@@ -1,14 +1,13 @@
-import ./book { Book }
+import ./book { Book, book_of }
 import ./formula { MaxMod, Terms }
-import ./helpers { claims_header, marked_header, policies_header, valuations_header }
+import ./helpers { claims_header, marked_header, policies_header }
 import ./rating as ratings
 
 const usual = Terms { weight: 0.25, ballast: 1000 }
 
 fn worksheet_of(policies: Str, claims: Str, valuations: Str, terms: Terms = usual) -> Text {
   plan = Plan.flat(500, terms)
-  book =
-    Book.read(policies_header + policies, claims_header + claims, valuations_header + valuations)
+  book = book_of(policies, claims, valuations)
   format(ratings.rate(book.employers[0], book.store, plan), plan)
 }
 
