@@ -1,16 +1,14 @@
 // These tests run the real main and the real Rust store on a simulated machine.
-import random
 import server/scenarios { CommandResult, run_command, start_command }
 import ./end_to_end/runs {
   example_bands, example_claims, example_file, example_marked_valuations, example_plan_run,
   example_policies, example_run, example_valuations, files, one_policy, policies_of, refusal,
   two_claims, two_valuations, usual, with_plan, with_rows, write_plan,
 }
-import ./helpers {
-  quoted, Day, claims_header, look_alike_ids, marked_header, plan_header, policies_header,
-  valuations_header,
-}
-import ./model { Amount, ModelBand, ModelClaim, ModelPlan, ModelPolicy, ModelValue, TenThousandths }
+import ./end_to_end/drafts { Draft, FlatOptions, PlanDraft, first_distinct_id, with_ids }
+import ./end_to_end/shuffled { run_shuffled }
+import ./helpers { Day, claims_header, marked_header, policies_header, quoted, valuations_header }
+import ./end_to_end/model { Amount, ModelPlan }
 import ./money { Cents }
 import ./rows
 
@@ -929,200 +927,6 @@ test "a sum of 2^63 or more matches nothing, and is fine without its option" wit
   )
 }
 
-// Writes the three files. The seed picks the order of the rows, which valuations are repeated, and
-// whether medical_only is there when it isn't needed.
-fn write_book(policies: [ModelPolicy], seed: u8, needs_marks: Bool) {
-  has_marks = needs_marks or seed % 2 == 1
-  var policy_rows = List<Text>(), claim_rows = List<Text>(), valuation_rows = List<Text>()
-  var rng = random.new(seed)
-  for policy in policies {
-    ids = "{quoted(policy.id)},{quoted(policy.employer)}"
-    policy_rows.push("{ids},{policy.day.text},{policy.primary.cents()},{policy.excess.cents()}")
-    for each in policy.claims {
-      claim_rows.push("{quoted(each.id)},{quoted(policy.id)}")
-      for day, value in each.history {
-        var row = "{quoted(each.id)},{day.text},{value.amount.cents()}"
-        if has_marks {
-          row.add(if value.is_medical_only { ",yes" } else { ",no" })
-        }
-
-        if rng.below(4) == 0 { valuation_rows.push(row) }
-        valuation_rows.push(row)
-      }
-    }
-  }
-
-  rng.shuffle(edit policy_rows)
-  rng.shuffle(edit claim_rows)
-  rng.shuffle(edit valuation_rows)
-  scenarios.write_file("p.csv", policies_header + policy_rows.join("\n"))
-  scenarios.write_file("c.csv", claims_header + claim_rows.join("\n"))
-  header = if has_marks { marked_header } else { valuations_header }
-  scenarios.write_file("v.csv", header + valuation_rows.join("\n"))
-}
-
-fn band_row(band: ModelBand) -> Text {
-  below = band.below.map(cents => "{cents}") else ""
-  limit = band.limit.map(cents => "{cents}") else ""
-  max_mod = band.max_hundredths.map(hundredths => model.dollars(hundredths)) else ""
-  "{band.from},{below},{model.fraction(band.weight)},{band.ballast.cents()},{limit},{max_mod}"
-}
-
-fn run_shuffled(policies: [ModelPolicy], plan: ModelPlan, seed: u8) -> CommandResult {
-  write_book(policies, seed, plan.medical_share is not none)
-  var command = "{files} --split-point {plan.split_point.cents()}"
-  if plan.medical_share is some(share) { command.add(" --medical-share {model.fraction(share)}") }
-  if not plan.is_file {
-    band = plan.bands[0]
-    return run_command(
-      "{command} --ballast {band.ballast.cents()} --weight {model.fraction(band.weight)}"
-    )
-  }
-
-  var band_rows = plan.bands.map(band_row), rng = random.new(seed)
-  rng.shuffle(edit band_rows)
-  write_plan(band_rows.join("\n"))
-  run_command("{command} --plan plan.csv")
-}
-
-data FlatOptions { split_point: Amount, weight: TenThousandths, ballast: Amount }
-
-fn FlatOptions.plan(self, medical_share: TenThousandths? = none) -> ModelPlan {
-  ModelPlan {
-    split_point: @split_point,
-    bands: [ModelBand { weight: @weight, ballast: @ballast }],
-    is_file: false,
-    medical_share,
-  }
-}
-
-fn compare_with_model(policies: [ModelPolicy], plan: ModelPlan, seeds: (u8, u8)) {
-  with_rows("", "", "", () => {
-    outcome = run_shuffled(policies, plan, seeds.0)
-    if model.splits_an_employer(policies) {
-      expect outcome.exit_code == 1 and outcome.stdout == ""
-      expect outcome.stderr.starts_with("mods: p.csv:") and outcome.stderr.contains(" looks like ")
-      return
-    }
-
-    expect CommandResult { ..outcome, stdout: model.without_padding(outcome.stdout) }
-      == model.outcome(policies, plan)
-
-    expect run_shuffled(policies, plan, seeds.1) == outcome
-  })
-}
-
-// A generated policy, which has no ids yet.
-data Draft {
-  employer: EmployerNumber,
-  day: Day,
-  primary: Amount,
-  excess: Amount,
-  histories: List<Map<Day, ModelValue>>,
-}
-
-type EmployerNumber = Int where 0 <= it <= 4  // With so few, policies often share one.
-
-// Gives each number a different id, and neighbors ones that look alike.
-fn nth_id(number: Int) -> Text {
-  id = look_alike_ids[number % look_alike_ids.size]
-  round = number / look_alike_ids.size
-  if round == 0 { id } else { "{id}/{round}" }
-}
-
-// Employers, policies and claims all draw on the same ids, from the given one on.
-fn with_ids(drafts: [Draft], first_id: Int) -> List<ModelPolicy> {
-  var policies = List<ModelPolicy>(), next_claim = first_id
-  for at, draft in drafts {
-    policies.push(ModelPolicy {
-      id: nth_id(first_id + at),
-      employer: nth_id(first_id + draft.employer),
-      day: draft.day,
-      primary: draft.primary,
-      excess: draft.excess,
-      claims: List.filled_by(draft.histories.size, own => ModelClaim {
-        id: nth_id(next_claim + own),
-        history: draft.histories[own],
-      }),
-    })
-
-    next_claim += draft.histories.size
-  }
-
-  policies
-}
-
-test "the worksheets match a plain model, whatever the order of the rows" (
-  drafts: List<Draft>,
-  first_id: u8,
-  options: FlatOptions,
-  seeds: (u8, u8),
-) with scenarios {
-  compare_with_model(with_ids(drafts, Int(first_id) % look_alike_ids.size), options.plan(), seeds)
-}
-
-// From this one on, the five employers' ids are different enough to be rated.
-const first_distinct_id = 8
-
-// An amount in a plan is often within a cent of one in the book, where a slip would show.
-type Edge = anywhere(Amount) | near(index: u8, offset: Offset)
-type Offset = Int where -1 <= it <= 1
-
-fn Edge.cents(self, in_book: [Int]) -> Int {
-  match self {
-    :anywhere(amount) => amount.cents()
-    :near(_, _) if in_book.is_empty() => 0
-    :near(index, offset) => max(in_book[Int(index) % in_book.size] + offset, 0)
-  }
-}
-
-data TermsDraft {
-  weight: TenThousandths,
-  ballast: Amount,
-  limit: Edge?,
-  max_hundredths: Hundredths?,
-}
-
-type Hundredths = Int where 100 <= it <= 9999
-
-data PlanDraft { split_point: Amount, lowest: TermsDraft, others: List<(Edge, TermsDraft)> }
-
-fn PlanDraft.plan_for(
-  self,
-  policies: [ModelPolicy],
-  medical_share: TenThousandths? = none,
-) -> ModelPlan {
-  sizes = policies.filter_map(
-    one => Int.of(model.expected_losses(policies.filter(other => other.employer == one.employer)))
-  )
-  var values = policies
-    .flat_map(policy => policy.claims)
-    .flat_map(each => each.history.map((_, value) => value.amount.cents()))
-  if medical_share is some(share) { values += values.map(cents => model.reduced(cents, share)) }
-
-  var by_start = Map.of_pairs([(0, @lowest)])
-  for (start, terms) in @others { by_start[start.cents(sizes)] = terms }
-  bands = by_start.map((from, terms) => ModelBand {
-    from,
-    below: by_start.keys().filter(start => start > from).min(),
-    weight: terms.weight,
-    ballast: terms.ballast,
-    limit: terms.limit.map(limit => max(limit.cents(values), @split_point.cents())),
-    max_hundredths: terms.max_hundredths,
-  })
-
-  ModelPlan { split_point: @split_point, bands, is_file: true, medical_share }
-}
-
-test "under a plan, the worksheets match the model, whatever the order of the bands" (
-  drafts: List<Draft>,
-  plan: PlanDraft,
-  seeds: (u8, u8),
-) with scenarios {
-  policies = with_ids(drafts, first_distinct_id)
-  compare_with_model(policies, plan.plan_for(policies), seeds)
-}
-
 test "a plan of one plain band gives what its options do, apart from the band's line" (
   drafts: List<Draft>,
   options: FlatOptions,
@@ -1133,18 +937,6 @@ test "a plan of one plain band gives what its options do, apart from the band's 
     stdout = planned.stdout.replace("Band: 0.00 and up. Loss limit: none. Maximum mod: none.\n", "")
     expect CommandResult { ..planned, stdout } == run_shuffled(policies, options.plan(), 0)
   })
-}
-
-test "with a share, the worksheets match the model, with or without a plan" (
-  drafts: List<Draft>,
-  options: FlatOptions,
-  plan: PlanDraft?,
-  share: TenThousandths,
-  seeds: (u8, u8),
-) with scenarios {
-  policies = with_ids(drafts, first_distinct_id)
-  chosen = plan?.plan_for(policies, share) else options.plan(share)
-  compare_with_model(policies, chosen, seeds)
 }
 
 fn without_medical_lists(output: Str) -> Text {
@@ -1170,68 +962,6 @@ test "a share of 1 gives what no share does, apart from the lists" (
     expect CommandResult { ..shared_run, stdout: without_medical_lists(shared_run.stdout) }
       == run_shuffled(policies, unshared, 0)
   })
-}
-
-fn valued_once(id: Str, amount: Amount) -> ModelClaim {
-  ModelClaim { id, history: Map.of_pairs([(Day.new_year, ModelValue { amount })]) }
-}
-
-// Each id is a policy and a claim, and an employer unless it respells an earlier one. They're tried
-// apart, and then gathered under one employer or one policy, where their order shows.
-test "ids that look alike are never mixed up" with scenarios {
-  var policies = List.filled_by(look_alike_ids.size, at => {
-    id = look_alike_ids[at]
-    amount = Amount { leading: u16(at + 1), zeros: 3 }
-    claims: List<ModelClaim> = [valued_once(id, amount)]
-    employer = look_alike_ids.first_where(other => model.is_same_employer(other, id)) else id
-    ModelPolicy { id, employer, day: :new_year, primary: amount, excess: amount, claims }
-  })
-
-  match each(0..3) {
-    0 => {}
-    1 => for edit policy in policies { policy.employer = "a" }
-    else => policies = [ModelPolicy { ..policies[0], claims: policies.flat_map(one => one.claims) }]
-  }
-
-  amount = Amount { leading: 20_000 }
-  compare_with_model(
-    policies,
-    FlatOptions { split_point: amount, weight: 1, ballast: amount }.plan(),
-    (0, 1),
-  )
-}
-
-test "the worksheets match the model at every size of amount" with scenarios {
-  zeros = each(0..=12)
-  amount = List.filled_by(5, at => Amount { leading: u16(65_431 - 9_973 * at), zeros, plus: 7 })
-  policy = ModelPolicy {
-    id: "p",
-    employer: "acme",
-    day: :new_year,
-    primary: amount[3],
-    excess: amount[4],
-    claims: List.filled_by(3, at => valued_once("c{at}", amount[at])),
-  }
-
-  plan = FlatOptions { split_point: amount[1], weight: 1234, ballast: amount[0] }.plan()
-  compare_with_model([policy], plan, (0, 1))
-}
-
-test "a share matches the model at every size of amount" with scenarios {
-  amount = Amount { leading: 65_431, zeros: each(0..=12), plus: 7 }
-  history = Map.of_pairs([(Day.new_year, ModelValue { amount, is_medical_only: true })])
-  claims: List<ModelClaim> = [ModelClaim { id: "c", history }]
-  policy = ModelPolicy {
-    id: "p",
-    employer: "e",
-    day: :new_year,
-    primary: amount,
-    excess: amount,
-    claims,
-  }
-
-  options = FlatOptions { split_point: Amount { leading: 500 }, weight: 1234, ballast: amount }
-  compare_with_model([policy], options.plan(medical_share: 7777), (0, 1))
 }
 
 test "the largest amounts are rated to the cent" with scenarios {

@@ -1,6 +1,6 @@
 // A plain model of the whole command, which shares no code with the program.
 import server/scenarios { CommandResult }
-import ./helpers { Day }
+import ../helpers { Day }
 
 pub data ModelPolicy {
   id: Text,
