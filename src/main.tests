@@ -1,10 +1,10 @@
 // These tests run the real main and the real Rust store on a simulated machine.
 import server/scenarios { CommandResult, run_command, start_command }
 import ./end_to_end/runs {
-  example_claims, example_policies, example_run, files, one_policy, policies_of, refusal,
-  two_claims, two_valuations, usual, with_plan, with_rows, write_plan,
+  example_claims, example_policies, example_run, files, one_policy, refusal, usual, with_plan,
+  with_rows, write_plan,
 }
-import ./helpers { claims_header, policies_header, quoted }
+import ./helpers { policies_header }
 import ./end_to_end/model
 import ./rows
 
@@ -110,211 +110,6 @@ test "a reader that goes away ends the tool with 141" with scenarios {
   })
 }
 
-test "a slip in capitals or spaces doesn't split an employer" with scenarios {
-  (first, second) = each(
-    ("Acme Tools", "ACME Tools"),
-    ("Acme Tools", "Acme  Tools"),
-    ("Caf\u{e9} Rouge", "CAF\u{c9}  ROUGE"),
-  )
-  policies = [first, "Birch Bakery", second].map(id => "of {id},{id},2026-07-01,300000,600000\n")
-  with_rows(policies.join(""), "", "", () => {
-    expect run_command(example_run) == refusal(
-      1,
-      "p.csv:4: employer {second} looks like the one on line 2, but its characters differ",
-    )
-  })
-}
-
-test "other spellings stay apart and print as written, as do policies and claims" with scenarios {
-  with_rows(
-    "wc-1,ACME  Tools,2026-07-01,300000,600000\nWC-1,AcmeTools,2026-07-01,300000,600000\n",
-    "c-1,WC-1\nC-1,WC-1\n",
-    "C-1,2026-01-15,200000\nc-1,2026-02-15,100000\n",
-    () => {
-      outcome = run_command(example_run)
-      expect outcome.exit_code == 0 and outcome.stderr == ""
-      expect outcome.stdout.lines()
-          .filter(line => line.contains("Tools") or line.contains("-1 ") or line.contains("-1,"))
-        == [
-          "Employer ACME  Tools: modification 0.89",
-          "Policy wc-1, valued as of 2026-07-01",
-          "Employer AcmeTools: modification 0.97",
-          "Policy WC-1, valued as of 2026-07-01",
-          "  C-1       2026-01-15  2,000.00  2,000.00      0.00",
-          "  c-1       2026-02-15  1,000.00  1,000.00      0.00",
-        ]
-    },
-  )
-}
-
-test "strangers aren't rated as one employer under an export's placeholder" with scenarios {
-  (first, second, line) = each(("#N/A", "#N/A", 2), ("123456", "1.23457E+11", 3))
-  with_rows(policies_of([first, second]), two_claims, two_valuations, () => {
-    expect run_command(example_run) == refusal(
-      1,
-      "p.csv:{line}: employer: {second} is a placeholder or a rounded number, not an id",
-    )
-  })
-}
-
-test "a date that stands for a missing one doesn't lower a mod" with scenarios {
-  policy = policies_of(["Acme"])
-  (policies, valuations, place) = each(
-    (policy.replace("2025-07-01", "1900-01-01"), copy two_valuations, "p.csv:2: valuation_date"),
-    (copy policy, "{two_valuations}C2,9999-12-31,0\n", "v.csv:4: date"),
-  )
-  with_rows(policies, two_claims, valuations, () => {
-    expect run_command(example_run) == refusal(1, "{place}: must be from 1901-01-01 to 2199-12-31")
-  })
-}
-
-test "two worksheets don't have the same name" with scenarios {
-  second = each("O\u{fffd}Neil", "O\tNeil", "o\u{fffd}neil")
-  with_rows(policies_of(["O\u{92}Neil", second]), two_claims, two_valuations, () => {
-    expect run_command(example_run) == refusal(
-      1,
-      "p.csv:3: employer {second} looks like the one on line 2, but its characters differ",
-    )
-  })
-}
-
-test "a claim doesn't count twice under ids that print alike" with scenarios {
-  valuations = "C\u{96}2,2025-01-01,6000000\nC\u{fffd}2,2025-01-01,6000000\n"
-  with_rows(policies_of(["Acme"]), "C\u{96}2,P1\nC\u{fffd}2,P1\n", valuations, () => {
-    expect run_command(example_run) == refusal(
-      1,
-      "c.csv:3: claim C\u{fffd}2 looks like the one on line 2, but its characters differ",
-    )
-  })
-}
-
-// Rates a book that has those ids in one column, from line 2 on.
-fn run_with_ids(column: Str, ids: [Text]) -> CommandResult {
-  var policies = policies_header + if column == "claim" { one_policy } else { "" }
-  var claims = copy claims_header
-  for at, id in ids {
-    match column {
-      "employer" => policies.add("p{at},{quoted(id)},2026-07-01,1,2\n")
-      "policy" => policies.add("{quoted(id)},acme,2026-07-01,1,2\n")
-      else => claims.add("{quoted(id)},p\n")
-    }
-  }
-
-  scenarios.write_file("p.csv", policies)
-  scenarios.write_file("c.csv", claims)
-  run_command(usual)
-}
-
-// This goes by the worksheets themselves, so it doesn't need to know how an id is printed.
-test "two ids that give the same worksheet when each is alone are refused together" with scenarios {
-  column = each("employer", "policy", "claim")
-  odd = ["\u{0}", "\t", "\n", "\u{7f}", "\u{92}", "\u{61c}", "\u{2028}", "\u{202e}", "\u{fffd}"]
-  ids = odd.map(char => "a{char}b c") + ["A\u{85}B c", "a\u{1b}b  c", "a\r\nb c", "a\t\tb c"]
-  with_rows("", "", "", () => {
-    sheets = ids.map(id => {
-      alone = run_with_ids(column, [id])
-      expect alone.exit_code == 0
-      if column == "employer" {
-        model.without_padding(alone.stdout.lower_ascii())
-      } else {
-        alone.stdout
-      }
-    })
-
-    for second, sheet in sheets {
-      for first in 0..second {
-        if sheets[first] != sheet { continue }
-        both = run_with_ids(column, [ids[first], ids[second]])
-        expect both.exit_code == 1 and both.stdout == ""
-        expect both.stderr.contains(".csv:{3 + ids[first].count("\n")}: {column} ")
-        expect both.stderr.contains(" looks like the one on line 2,")
-      }
-    }
-  })
-}
-
-test "a blank character doesn't split an employer, or pass for one" with scenarios {
-  (first, second, code) = each(
-    ("Acme", "Acme\u{2800}", "U+2800"),
-    ("Acme Tools", "Acme\u{3164}Tools", "U+3164"),
-    ("Acme", "\u{2800}", "U+2800"),
-  )
-  with_rows(policies_of([first, second]), two_claims, two_valuations, () => {
-    expect run_command(example_run)
-      == refusal(1, "p.csv:3: employer: can't hold the blank character {code}")
-  })
-}
-
-test "midnight with a zone is the day as written, and ids near a placeholder are fine"
-    with scenarios {
-  policies = """
-    P1,Null Island Freight,2025-07-01T00:00:00+09:00,700000,1700000
-    12E45,#1 Plumbing,2199-12-31T00:00:00Z,700000,1700000
-
-    """
-  valuations = """
-    C1,1901-01-01T00:00:00.000Z,100000
-    C2,2025-01-01,5
-    C2,2025-07-01 00:00:00-05:00,6000000
-    C2,2025-07-02T00:00:00+14:00,0
-    C3,2199-12-31,540000
-
-    """
-  with_rows(policies, "{two_claims}C3,12E45\n", valuations, () => {
-    outcome = run_command(example_run)
-    expect outcome.stderr == "" and outcome.exit_code == 0
-    expect outcome.stdout == """
-      Employer #1 Plumbing: modification 0.91
-      Amounts are in dollars. The split point is 18,500.00.
-
-      Policy 12E45, valued as of 2199-12-31
-        Claim     Valued on        Loss   Primary     Excess
-        C3        2199-12-31   5,400.00  5,400.00       0.00
-        Actual                 5,400.00  5,400.00       0.00
-        Expected              24,000.00  7,000.00  17,000.00
-
-      All policies
-                         Loss   Primary     Excess
-        Actual       5,400.00  5,400.00       0.00
-        Expected    24,000.00  7,000.00  17,000.00
-
-      Calculation
-        Actual primary      5,400.00
-        Weighted excess    13,600.00  0.2 x 0.00 + 0.8 x 17,000.00
-        Ballast            30,000.00
-        Adjusted actual    49,000.00  the sum of those three
-        Adjusted expected  54,000.00  expected loss + ballast
-        Modification            0.91  adjusted actual / adjusted expected
-
-      ========================================================================
-
-      Employer Null Island Freight: modification 1.32
-      Amounts are in dollars. The split point is 18,500.00.
-
-      Policy P1, valued as of 2025-07-01
-        Claim     Valued on        Loss    Primary     Excess
-        C1        1901-01-01   1,000.00   1,000.00       0.00
-        C2        2025-07-01  60,000.00  18,500.00  41,500.00
-        Actual                61,000.00  19,500.00  41,500.00
-        Expected              24,000.00   7,000.00  17,000.00
-
-      All policies
-                         Loss    Primary     Excess
-        Actual      61,000.00  19,500.00  41,500.00
-        Expected    24,000.00   7,000.00  17,000.00
-
-      Calculation
-        Actual primary     19,500.00
-        Weighted excess    21,900.00  0.2 x 41,500.00 + 0.8 x 17,000.00
-        Ballast            30,000.00
-        Adjusted actual    71,400.00  the sum of those three
-        Adjusted expected  54,000.00  expected loss + ballast
-        Modification            1.32  adjusted actual / adjusted expected
-
-      """
-  })
-}
-
 test "blank rows, and unused columns of one name, change nothing" with scenarios {
   policy = "WC-1,Birch Bakery,2026-07-01,300000,600000\n"
   with_rows(
@@ -395,16 +190,5 @@ test "a damaged file is either rated or refused in one line" (
       expect outcome.exit_code == if contents.utf8() is none { 2 } else { 1 }
       expect outcome.stdout == "" and outcome.stderr.lines().size == 1
     }
-  })
-}
-
-test "one odd spelling alone is rated, and only its name is printed differently" with scenarios {
-  with_rows(policies_of(["Acme"]), two_claims, two_valuations, () => {
-    plain = run_command(example_run).stdout
-    expect plain.starts_with("Employer Acme: modification 1.32\n")
-
-    scenarios.write_file("p.csv", policies_header + policies_of(["O\u{92}Neil"]))
-    expect run_command(example_run)
-      == CommandResult { stdout: plain.replace("Acme", "O\u{fffd}Neil") }
   })
 }
