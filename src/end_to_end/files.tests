@@ -3,8 +3,8 @@ import server/scenarios { CommandResult, run_command }
 import ../helpers { policies_header }
 import ../rows
 import ./runs {
-  example_claims, example_policies, example_run, one_policy, refusal, usual, with_plan, with_rows,
-  write_plan,
+  example_claims, example_policies, example_run, one_policy, policies_of, refusal, two_claims,
+  two_valuations, usual, with_plan, with_rows, write_plan,
 }
 
 test "files with no rows give no worksheets" with scenarios {
@@ -62,6 +62,24 @@ test "a refusal's line counts the blank rows above it" with scenarios {
   with_rows(example_policies, example_claims, "", () => {
     scenarios.write_file(file, text)
     expect run_command(example_run) == refusal(1, message)
+  })
+}
+
+test "two values for one day are refused, even after the policy's date" with scenarios {
+  valuations = "{two_valuations}C2,2026-01-01,7000000\nC2,2026-01-01,7000001\n"
+  with_rows(policies_of(["Acme Tools"]), two_claims, valuations, () => {
+    expect run_command(example_run)
+      == refusal(1, "v.csv:5: claim C2 has a different value for 2026-01-01 on line 4")
+  })
+}
+
+test "a file has to be well-formed UTF-8 CSV, even in an unused column" with scenarios {
+  with_rows(one_policy, "", "", () => {
+    start = "claim,policy,note\na,p,"
+    scenarios.write_file("c.csv", "{start}6\" pipe\n")
+    expect run_command(usual) == refusal(1, "c.csv:2: an unquoted cell contains a quote")
+    scenarios.write_file("c.csv", concat([start, [0xe9]]))
+    expect run_command(usual) == refusal(2, "\"c.csv\": it isn't UTF-8 text")
   })
 }
 

@@ -63,6 +63,15 @@ test "a slip in capitals or spaces doesn't split an employer" with scenarios {
   })
 }
 
+test "a tab in place of a space doesn't split an employer" with scenarios {
+  with_rows(policies_of(["Acme Tools", "Acme\tTools"]), two_claims, two_valuations, () => {
+    expect run_command(example_run) == refusal(
+      1,
+      "p.csv:3: employer Acme\tTools looks like the one on line 2, but its characters differ",
+    )
+  })
+}
+
 test "two worksheets don't have the same name" with scenarios {
   second = each("O\u{fffd}Neil", "O\tNeil", "o\u{fffd}neil")
   with_rows(policies_of(["O\u{92}Neil", second]), two_claims, two_valuations, () => {

@@ -115,6 +115,14 @@ test "a mark on an earlier or a later valuation changes no figure" with scenario
   })
 }
 
+test "a yes and a no for one claim and day are refused" with scenarios {
+  valuations = "C1,2025-01-01,100000,yes\nC2,2025-01-01,6000000,no\nC1,2025-01-01,100000,no\n"
+  with_rows(policies_of(["Acme Tools"]), two_claims, valuations, marked_header, () => {
+    expect run_command("{example_run} --medical-share 0.3")
+      == refusal(1, "v.csv:4: claim C1 has a different medical_only for 2025-01-01 on line 2")
+  })
+}
+
 test "a share is rounded to a cent, and then split" with scenarios {
   valuations = """
     NO,N-1,2026-03-31,123455

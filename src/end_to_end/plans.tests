@@ -4,7 +4,8 @@ import ./drafts { Draft, FlatOptions, first_distinct_id, with_ids }
 import ./model { ModelPlan }
 import ./runs {
   example_bands, example_claims, example_file, example_plan_run, example_policies,
-  example_valuations, one_policy, refusal, with_plan, with_rows, write_plan,
+  example_valuations, one_policy, policies_of, refusal, two_claims, two_valuations, with_plan,
+  with_rows, write_plan,
 }
 import ./shuffled { run_shuffled }
 
@@ -213,6 +214,14 @@ test "a bad plan is refused, even where no employer is affected" with scenarios 
   with_rows(each("", example_policies), "", "", () => {
     write_plan("{example_bands.lines()[..2].join("\n")}\n{last_row}\n")
     expect run_command(example_plan_run) == refusal(1, message)
+  })
+}
+
+test "a gap of one cent is refused, though the employer is in the band below it" with scenarios {
+  with_rows(policies_of(["Acme Tools"]), two_claims, two_valuations, () => {
+    write_plan("0,5000000,0.05,2500000,4000000,1.4\n5000001,,0.2,3000000,,\n")
+    expect run_command(example_plan_run)
+      == refusal(1, "plan.csv: there's a gap: no band covers 5000000 cents")
   })
 }
 
