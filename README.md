@@ -132,7 +132,7 @@ writing the figures on a worksheet.
   before any worksheet is printed. That doesn't show that the files are whole: a lost row valued at
   zero changes no total, and the claims file and the plan have none.
 - No worksheet is printed if an id that was read from any row is a placeholder or holds a blank
-  character. That those are just the ones listed above (src/spelling.stet) is only tested.
+  character. That those are just the ones listed above (src/ids.stet) is only tested.
 - Nor is one printed if a date that was read from any row is before 1901-01-01 or after 2199-12-31.
 
 **The plan** (src/plans.stet)
@@ -149,7 +149,7 @@ writing the figures on a worksheet.
 - Nor does it if two employers' ids differ only in capitals. That goes letter for letter, so `STRASSE`
   doesn't match `Straße`.
 - Nor does it if two employers, policies or claims have different ids that match once they're tidied.
-  The tidying (src/spelling.stet) is only tested. It evens out invisible characters, kinds of space and
+  The tidying (src/ids.stet) is only tested. It evens out invisible characters, kinds of space and
   how accents are encoded, and for employers, runs of spaces too. Other look-alikes get through:
   `O'Neil` and `O’Neil` are two employers.
 - The same goes for ids once their control characters and direction marks are replaced for printing.

@@ -7,7 +7,7 @@ import ./losses { Losses }
 import ./money { Cents }
 import ./rating { Employer, Policy }
 import ./rows { ClaimRow, PolicyRow, Problem, Source, ValuationRow }
-import ./spelling { appearance, employer_key, is_filler, is_placeholder, printed }
+import ./ids { appearance, employer_key, is_blank_character, is_placeholder, printed }
 
 // Everything is sorted, so that the order of the rows never shows in a worksheet.
 pub type Book { pub readonly employers: List<Employer>, pub readonly store: Store }
@@ -166,7 +166,9 @@ pub spec fn rows_have_real_ids() -> Bool {
     and (every ValuationRow.read(_, _) returned row { is_real_id(row.claim_id) })
 }
 
-spec fn is_real_id(id: Text) -> Bool { not is_placeholder(id) and not id.chars.any(is_filler) }
+spec fn is_real_id(id: Text) -> Bool {
+  not is_placeholder(id) and not id.chars.any(is_blank_character)
+}
 
 pub spec fn rows_have_real_dates() -> Bool {
   (every PolicyRow.read(_) returned row { is_real_date(row.valuation_date) })

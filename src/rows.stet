@@ -1,10 +1,9 @@
 // Reads the rows of the analyst's CSV files.
 import csv
 import time { Date }
-import unicode
 import ./formula { Factor, Fraction, MaxMod, Weight }
+import ./ids { Id }
 import ./money { Cents, WrittenCents }
-import ./spelling { is_filler, is_placeholder, is_visible }
 
 // A file, with the columns that it always needs.
 pub table Source | columns: [Str] {
@@ -20,14 +19,6 @@ pub data Problem { source: Source, line: Int?, message: Text }
 pub fn Problem.new(source: Source, line: Int, take message: Text) -> Problem {
   Problem { source, line, message }
 }
-
-// Plain spaces around a cell are dropped before this is tested. An id has to have something to see,
-// and no other kind of space, such as a no-break space, at its ends.
-pub type Id = Text
-  where it.chars.any(is_visible)
-    and unicode.trim(it) == it
-    and not is_placeholder(it)
-    and not it.chars.any(is_filler)
 
 // An export writes a date such as 1900-01-01 or 9999-12-31 where it has none.
 pub type PlausibleDate = Date where 1901 <= it.year <= 2199
@@ -181,19 +172,7 @@ fn Reader.cell(self, column: Str) -> Str {
 
 fn Reader.id(self, column: Str) -> Id {
   cell = @cell(column)
-  Id.of(cell) else fail @problem("{column}: {why_not_an_id(cell)}")
-}
-
-fn why_not_an_id(cell: Str) -> Text {
-  if cell.chars.first_where(is_filler) is some(filler) {
-    return "can't hold the blank character U+{Int(filler).hex(4).upper_ascii()}"
-  }
-
-  if is_placeholder(cell) {
-    return "{cell} is a placeholder or a rounded number, not an id"
-  }
-
-  "can't be blank, or begin or end with a space"
+  ids.read(cell) catch flaw { fail @problem("{column}: {flaw.message(cell)}") }
 }
 
 fn Reader.date(self, column: Str) -> PlausibleDate {

@@ -5,7 +5,7 @@ import ./losses { Losses }
 import ./money { Cents }
 import ./plans { Band, Plan }
 import ./rating { FrozenPolicy, Rating }
-import ./spelling { printed }
+import ./ids { printed }
 
 pub fn format(rating: Rating, plan: Plan) -> Text {
   var sections: List<Text> = [heading(rating, plan)]
