@@ -1,6 +1,6 @@
 // Reads the rows of the analyst's CSV files.
 import csv
-import time { Date }
+import ./dates { PlausibleDate }
 import ./formula { Factor, Fraction, MaxMod, Weight }
 import ./ids { Id }
 import ./money { Cents, WrittenCents }
@@ -19,9 +19,6 @@ pub data Problem { source: Source, line: Int?, message: Text }
 pub fn Problem.new(source: Source, line: Int, take message: Text) -> Problem {
   Problem { source, line, message }
 }
-
-// An export writes a date such as 1900-01-01 or 9999-12-31 where it has none.
-pub type PlausibleDate = Date where 1901 <= it.year <= 2199
 
 pub data PolicyRow {
   policy: Id,
@@ -176,41 +173,7 @@ fn Reader.id(self, column: Str) -> Id {
 }
 
 fn Reader.date(self, column: Str) -> PlausibleDate {
-  cell = @cell(column)
-  date = Date.read(cell)
-    else exported_date(cell)
-    else fail @problem("{column}: must be a date, such as 2026-01-02")
-  PlausibleDate.of(date) else fail @problem("{column}: must be from 1901-01-01 to 2199-12-31")
-}
-
-const zone_starts = ascii_set("Z+-")
-
-// A date may have midnight after it, a zone, or both. csv doesn't read both, so it's given each in
-// turn.
-fn exported_date(cell: Str) -> Date? {
-  day = cell.first_bytes("2026-01-02".size)
-  rest = cell[day.size..]
-  if rest.find_in(zone_starts) is some(at) and at > 0 {
-    _ = try csv_date("{day}{rest[at..]}")
-    return csv_date("{day}{rest[..at]}")
-  }
-
-  csv_date(cell)
-}
-
-data DateCell { date: Date }
-DateCell is csv.Csv
-
-// csv reads a date that has midnight or a zone after it, but only as a row's cell.
-fn csv_date(cell: Str) -> Date? {
-  text = "\"{cell.replace("\"", "\"\"")}\""
-  var row = csv.reader(text, ',')
-  {
-    _ = row.next()
-    row.decode<DateCell>().date
-  } catch _ {
-    return none
-  }
+  dates.read(@cell(column)) catch flaw { fail @problem("{column}: {flaw.message}") }
 }
 
 fn Reader.cents(self, column: Str) -> WrittenCents {
