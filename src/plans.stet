@@ -1,7 +1,7 @@
 // A bureau's rating plan, which sets an employer's terms by its size.
-import ./formula { Terms, Weight }
+import ./formula { Factor, Fraction, MaxMod, Terms, Weight }
 import ./money { Cents }
-import ./rows { BandRow, Problem }
+import ./rows { Problem, Reader }
 
 // The terms for the employers whose expected losses are in a range. The top band has no end.
 pub data Band { from: Cents, below: Cents?, terms: Terms }
@@ -51,7 +51,7 @@ pub fn Plan.read(text: Str, split_point: Cents, medical_share: Weight? = none) -
   }
 
   var bands = List<Band>()
-  var reader = rows.Reader(:plan, text)
+  var reader = Reader(:plan, text)
   while reader.next() {
     invariant BandRow.read.calls.size + reader.rows_left() == rows.row_count(text)
 
@@ -73,7 +73,7 @@ pub fn Plan.read(text: Str, split_point: Cents, medical_share: Weight? = none) -
   }
 }
 
-fn read_band(reader: rows.Reader, split_point: Cents) -> Band {
+fn read_band(reader: Reader, split_point: Cents) -> Band {
   claim if succeeds {
     BandRow.read.calls.size == 1 and last BandRow.read(_) returned row and is_band_row(result, row)
   }
@@ -97,6 +97,45 @@ fn read_band(reader: rows.Reader, split_point: Cents) -> Band {
   }
 
   Band { from: row.from_cents, below: row.below_cents, terms }
+}
+
+data BandRow {
+  from_cents: Cents,
+  below_cents: Cents?,
+  weight: Weight,
+  ballast_cents: Cents,
+  loss_limit_cents: Cents?,
+  max_mod: MaxMod?,
+}
+
+fn BandRow.read(reader: Reader) -> BandRow {
+  BandRow {
+    from_cents: reader.cents("from_cents").cents,
+    below_cents: read_optional_cents(reader, "below_cents"),
+    weight: read_weight(reader),
+    ballast_cents: reader.cents("ballast_cents").cents,
+    loss_limit_cents: read_optional_cents(reader, "loss_limit_cents"),
+    max_mod: read_max_mod(reader),
+  }
+}
+
+fn read_optional_cents(reader: Reader, column: Str) -> Cents? {
+  if reader.cell(column).is_empty() { none } else { reader.cents(column).cents }
+}
+
+fn read_weight(reader: Reader) -> Weight {
+  if Fraction.read(reader.cell("weight")) is some(number) and Weight.of(number) is some(weight) {
+    return weight
+  }
+
+  fail reader.problem("weight: must be from 0 to 1, with at most 4 decimal places")
+}
+
+fn read_max_mod(reader: Reader) -> MaxMod? {
+  cell = reader.cell("max_mod")
+  if cell.is_empty() { return none }
+  if Factor.read(cell) is some(number) and MaxMod.of(number) is some(most) { return most }
+  fail reader.problem("max_mod: must be from 1 to 99.99, with at most 2 decimal places")
 }
 
 spec fn is_band_row(band: Band, row: BandRow) -> Bool {

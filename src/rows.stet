@@ -1,9 +1,8 @@
 // Reads the rows of the analyst's CSV files.
 import csv
 import ./dates { PlausibleDate }
-import ./formula { Factor, Fraction, MaxMod, Weight }
 import ./ids { Id }
-import ./money { Cents, WrittenCents }
+import ./money { WrittenCents }
 
 // A file, with the columns that it always needs.
 pub table Source | columns: [Str] {
@@ -37,15 +36,6 @@ pub data ValuationRow {
   medical_only: Bool = false,
 }
 
-pub data BandRow {
-  from_cents: Cents,
-  below_cents: Cents?,
-  weight: Weight,
-  ballast_cents: Cents,
-  loss_limit_cents: Cents?,
-  max_mod: MaxMod?,
-}
-
 pub fn PolicyRow.read(reader: Reader) -> PolicyRow {
   PolicyRow {
     policy: reader.id("policy"),
@@ -66,17 +56,6 @@ pub fn ValuationRow.read(reader: Reader, with_medical_only: Bool = false) -> Val
     date: reader.date("date"),
     value_cents: reader.cents("value_cents"),
     medical_only: with_medical_only and reader.yes_or_no("medical_only"),
-  }
-}
-
-pub fn BandRow.read(reader: Reader) -> BandRow {
-  BandRow {
-    from_cents: reader.cents("from_cents").cents,
-    below_cents: reader.optional_cents("below_cents"),
-    weight: reader.weight("weight"),
-    ballast_cents: reader.cents("ballast_cents").cents,
-    loss_limit_cents: reader.optional_cents("loss_limit_cents"),
-    max_mod: reader.optional_max_mod("max_mod"),
   }
 }
 
@@ -161,7 +140,7 @@ fn next_with_data(source: Source, edit file: csv.Reader) -> Bool {
 
 const padding = ascii_set(" \t")
 
-fn Reader.cell(self, column: Str) -> Str {
+pub fn Reader.cell(self, column: Str) -> Str {
   at = @columns.find_where(name => name == column)
     else panic("a reader is made with every column that's read")
   @file.row[@positions[at]].trim_chars(padding)
@@ -176,12 +155,8 @@ fn Reader.date(self, column: Str) -> PlausibleDate {
   dates.read(@cell(column)) catch flaw { fail @problem("{column}: {flaw.message}") }
 }
 
-fn Reader.cents(self, column: Str) -> WrittenCents {
+pub fn Reader.cents(self, column: Str) -> WrittenCents {
   WrittenCents.read(@cell(column)) else fail @problem("{column}: {WrittenCents.misfit}")
-}
-
-fn Reader.optional_cents(self, column: Str) -> Cents? {
-  if @cell(column).is_empty() { none } else { @cents(column).cents }
 }
 
 fn Reader.yes_or_no(self, column: Str) -> Bool {
@@ -189,19 +164,4 @@ fn Reader.yes_or_no(self, column: Str) -> Bool {
   if cell.equals_no_case_ascii("yes") { return true }
   if cell.equals_no_case_ascii("no") { return false }
   fail @problem("{column}: must be yes or no")
-}
-
-fn Reader.weight(self, column: Str) -> Weight {
-  if Fraction.read(@cell(column)) is some(number) and Weight.of(number) is some(weight) {
-    return weight
-  }
-
-  fail @problem("{column}: must be from 0 to 1, with at most 4 decimal places")
-}
-
-fn Reader.optional_max_mod(self, column: Str) -> MaxMod? {
-  cell = @cell(column)
-  if cell.is_empty() { return none }
-  if Factor.read(cell) is some(number) and MaxMod.of(number) is some(most) { return most }
-  fail @problem("{column}: must be from 1 to 99.99, with at most 2 decimal places")
 }

@@ -82,7 +82,7 @@ pub fn problem_with(source: Source, row: Str, cell: Str) -> Text? {
       :policies => _ = PolicyRow.read(reader)
       :claims => _ = ClaimRow.read(reader)
       :valuations => _ = ValuationRow.read(reader)
-      :plan => _ = BandRow.read(reader)
+      :plan => panic("plans.tests tries a plan's cells")
     }
   } catch problem {
     expect problem.source == source and problem.line == 2
