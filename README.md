@@ -149,7 +149,7 @@ writing the figures on a worksheet.
 - Nor does it if two employers' ids differ only in capitals. That goes letter for letter, so `STRASSE`
   doesn't match `Straße`.
 - Nor does it if two employers, policies or claims have different ids that match once they're tidied.
-  The tidying (src/ids.stet) is only tested. It evens out invisible characters, kinds of space and
+  The tidying (src/clashes.stet) is only tested. It evens out invisible characters, kinds of space and
   how accents are encoded, and for employers, runs of spaces too. Other look-alikes get through:
   `O'Neil` and `O’Neil` are two employers.
 - The same goes for ids once their control characters and direction marks are replaced for printing.

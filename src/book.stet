@@ -1,13 +1,13 @@
 // Joins the three files into a book of employers and a store of valuations. It refuses any row that
 // doesn't join up, since a mistyped id would otherwise drop a loss or count one twice.
 import time { Date }
-import unicode
+import ./clashes { Mention, clash }
 import ./history { Histories, Store, Valuation }
+import ./ids { is_blank_character, is_placeholder }
 import ./losses { Losses }
 import ./money { Cents }
 import ./rating { Employer, Policy }
 import ./rows { ClaimRow, PolicyRow, Problem, Source, ValuationRow }
-import ./ids { appearance, employer_key, is_blank_character, is_placeholder, printed }
 
 // Everything is sorted, so that the order of the rows never shows in a worksheet.
 pub type Book { pub readonly employers: List<Employer>, pub readonly store: Store }
@@ -16,7 +16,6 @@ pub type Book { pub readonly employers: List<Employer>, pub readonly store: Stor
 pub data ControlTotals { values: Cents? = none, expected: Cents? = none }
 
 type ListedPolicy { line: Int, employer_id: Text, policy: Policy }
-type Mention { id: Text, line: Int }
 
 // In these claims, a file's rows are those that were read from it.
 pub fn Book.read(
@@ -86,60 +85,37 @@ pub fn Book.read(
       and every employer in result.employers { employer.policies.size > 0 }
   }
 
-  // Nor is anything there twice under ids that a person would take for one.
+  // No two of its employers, policies or claims have ids that clash.
   claim if succeeds {
-    result.employers.all_distinct(employer => appearance(employer.id))
+    every one in result.employers, other in result.employers {
+      not clash(:employer, one.id, other.id)
+    }
   }
 
   claim if succeeds {
     every one: Text, other: Text {
-      if one != other and appearance(one) == appearance(other) {
-        (policy_count(result.employers, one) == 0 or policy_count(result.employers, other) == 0)
-          and (claim_count(result.employers, one) == 0 or claim_count(result.employers, other) == 0)
+      if clash(:policy, one, other) {
+        policy_count(result.employers, one) == 0 or policy_count(result.employers, other) == 0
       }
     }
   }
 
-  // Nor is an employer there twice under ids that differ in capitals or in a run of spaces.
-  claim if succeeds {
-    result.employers.all_distinct(employer => employer_key(employer.id))
-  }
-
-  claim if succeeds {
-    result.employers.all_distinct(employer => unicode.fold_simple(employer.id))
-  }
-
-  // Nor do any two print under one id, or under ids that a person would take for one.
-  claim if succeeds {
-    result.employers.all_distinct(employer => employer_key(printed(employer.id)))
-  }
-
-  claim if succeeds {
-    result.employers.all_distinct(employer => unicode.fold_simple(printed(employer.id)))
-  }
-
   claim if succeeds {
     every one: Text, other: Text {
-      if one != other and appearance(printed(one)) == appearance(printed(other)) {
-        (policy_count(result.employers, one) == 0 or policy_count(result.employers, other) == 0)
-          and (claim_count(result.employers, one) == 0 or claim_count(result.employers, other) == 0)
+      if clash(:claim_id, one, other) {
+        claim_count(result.employers, one) == 0 or claim_count(result.employers, other) == 0
       }
     }
   }
 
   var listed = read_policies(policies, totals.expected)
-  policy_ids = listed.map((id, each) => Mention { id, line: each.line })
-  refuse_look_alikes(:policies, "policy", policy_ids, appearance)
-  refuse_split_employers(listed)
+  clashes.refuse(:policy, listed.map((id, each) => Mention(id, each.line)))
+  clashes.refuse(:employer, listed.map((_, each) => Mention(each.employer_id, each.line)))
   spec compared = listed
 
   claim_lines = add_claims(claims, edit listed)
-  refuse_look_alikes(
-    :claims,
-    "claim",
-    claim_lines.map((id, line) => Mention { id, line }),
-    appearance,
-  )
+  clashes.refuse(:claim_id, claim_lines.map((id, line) => Mention(id, line)))
+
   store = load_store(valuations, claim_lines, totals.values, with_medical_only)
   employers = group_by_employer(listed)
 
@@ -324,82 +300,6 @@ fn add_claims(text: Str, edit policies: Map<Text, ListedPolicy>) -> Map<Text, In
   }
 
   claim_lines
-}
-
-fn refuse_split_employers(policies: Map<Text, ListedPolicy>) {
-  claim if succeeds {
-    every _, one in policies {
-      every _, other in policies {
-        one.employer_id == other.employer_id or are_apart(one.employer_id, other.employer_id)
-      }
-    }
-  }
-
-  mentions = policies.map((_, listed) => Mention { id: listed.employer_id, line: listed.line })
-  refuse_look_alikes(:policies, "employer", mentions, employer_key)
-
-  // Ids that look the same have the same key.
-  prove every one in mentions, other in mentions {
-    one.id == other.id or appearance(one.id) != appearance(other.id)
-  } by {
-    prove one.id == other.id or employer_key(one.id) != employer_key(other.id)
-  }
-
-  // The key misses one pair of capitals. Greek's iota subscript folds to a full iota, but only the
-  // subscript is moved past an accent that follows it. So ids are also compared if folded first.
-  refuse_look_alikes(:policies, "employer", mentions, id => employer_key(unicode.fold_simple(id)))
-
-  // Ids that fold to the same text have the same second key.
-  prove every one in mentions, other in mentions {
-    one.id == other.id or unicode.fold_simple(one.id) != unicode.fold_simple(other.id)
-  }
-}
-
-spec fn are_apart(one: Text, other: Text) -> Bool {
-  appearance(one) != appearance(other)
-    and employer_key(one) != employer_key(other)
-    and unicode.fold_simple(one) != unicode.fold_simple(other)
-    and employer_key(printed(one)) != employer_key(printed(other))
-    and unicode.fold_simple(printed(one)) != unicode.fold_simple(printed(other))
-}
-
-// Ids are compared both as written and as printed, since neither covers the other. A tab looks like
-// a space in a file, and like any other control character on a worksheet.
-fn refuse_look_alikes(source: Source, noun: Str, mentions: [Mention], key: fn(Str) -> Text) {
-  claim succeeds == every one in mentions, other in mentions {
-    if key(one.id) == key(other.id) or key(printed(one.id)) == key(printed(other.id)) {
-      one.id == other.id
-    }
-  }
-
-  refuse_shared_keys(source, noun, mentions, key)
-
-  // In most files every id prints as it's written, so a second pass would only take time.
-  if mentions.any(mention => printed(mention.id) != mention.id) {
-    refuse_shared_keys(source, noun, mentions, id => key(printed(id)))
-  }
-}
-
-// Ids with the same key may be meant as one or as two, and either guess could give a wrong mod.
-fn refuse_shared_keys(source: Source, noun: Str, mentions: [Mention], key: fn(Str) -> Text) {
-  claim succeeds == every one in mentions, other in mentions {
-    if key(one.id) == key(other.id) { one.id == other.id }
-  }
-
-  var first_seen = Map<Text, Mention>()
-  for at, mention in mentions {
-    invariant every done in mentions[..at] { first_seen.get(key(done.id))?.id == done.id }
-    invariant every seen, first in first_seen { mentions.has(first) and key(first.id) == seen }
-
-    first = first_seen.get_or_insert(key(mention.id), mention)
-    if first.id != mention.id {
-      fail Problem(
-        source,
-        mention.line,
-        "{noun} {mention.id} looks like the one on line {first.line}, but its characters differ",
-      )
-    }
-  }
 }
 
 fn load_store(

@@ -60,21 +60,3 @@ fn is_digits(text: Str) -> Bool {
 
 // An id as a worksheet shows it, with U+FFFD for each control character or direction mark.
 pub fn printed(id: Str) -> Text { printf.replace_control_chars(id) }
-
-// What a person sees of an id. Two ids look the same if this is equal for both.
-pub fn appearance(id: Str) -> Text {
-  var seen = ""
-  for char in id.chars {
-    if is_visible(char) { seen.push_char(char) } else if char.is_space() { seen.push(' ') }
-  }
-
-  unicode.nfc(seen.trim())
-}
-
-// Two employers' ids may be one name, typed in two ways, if this is equal for both.
-pub fn employer_key(id: Str) -> Text { without_slips(appearance(id)) }
-
-// Accents come apart first, since some letters have a one-character form in only one case.
-fn without_slips(seen: Str) -> Text {
-  unicode.fold_simple(unicode.nfd(seen)).words().list().join(" ")
-}

@@ -1,4 +1,5 @@
-import ./rows { Source, problem_with }
+import ./book { book_of }
+import ./rows { Problem, Source, problem_with }
 
 // Each place where an id is read, with a row that has a * there.
 table IdPlace    | source: Source | column: Str | row: Str {
@@ -80,7 +81,10 @@ test "of all the characters, just those blanks can't be inside an id" {
   expect refused == blank_codes.map(code => "{code}")
 }
 
-test "an id's appearance has every letter and space that shows, and nothing else" {
-  expect appearance("Acme  Tools, Inc.") == "Acme  Tools, Inc."
-  expect appearance("\u{feff} Cafe\u{200d}\u{301}\u{a0}Ro\u{ad}ma \u{0}") == "Caf\u{e9} Roma"
+test "an id with nothing visible in it is blank" {
+  expect book_of("p,\u{200b},2026-07-01,1,2\n", "", "") fails Problem {
+    source: :policies,
+    line: 2,
+    message: "employer: can't be blank, or begin or end with a space",
+  }
 }
