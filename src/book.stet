@@ -7,7 +7,7 @@ import ./ids { is_blank_character, is_placeholder }
 import ./losses { Losses }
 import ./money { Cents }
 import ./rating { Employer, Policy }
-import ./rows { ClaimRow, PolicyRow, Problem, Source, ValuationRow }
+import ./rows { ClaimRow, PolicyRow, Problem, Source, ValuationRow, ValuationsSource }
 
 // Everything is sorted, so that the order of the rows never shows in a worksheet.
 pub type Book { pub readonly employers: List<Employer>, pub readonly store: Store }
@@ -23,7 +23,7 @@ pub fn Book.read(
   claims: Str,
   valuations: Str,
   totals: ControlTotals = ControlTotals {},
-  with_medical_only: Bool = false,
+  valuations_source: ValuationsSource = :valuations,
 ) -> Book {
   // As many rows are read from each file as it has rows with data.
   claim if succeeds {
@@ -33,7 +33,7 @@ pub fn Book.read(
   }
 
   claim if succeeds { rows_add_up_to(totals) }
-  claim before ValuationRow.read(_, asked) { asked == with_medical_only }
+  claim before ValuationRow.read(reader) { reader.source == valuations_source }
 
   // The store is loaded once, with every valuation just as it was read.
   claim before Histories.load(loaded) { are_valuation_rows(loaded) }
@@ -76,7 +76,7 @@ pub fn Book.read(
 
   // No valuation is for a claim that the book lacks.
   claim if succeeds {
-    every ValuationRow.read(_, _) returned row { claim_count(result.employers, row.claim_id) == 1 }
+    every ValuationRow.read(_) returned row { claim_count(result.employers, row.claim_id) == 1 }
   }
 
   // No employer is split in two, or is there without a policy.
@@ -116,7 +116,7 @@ pub fn Book.read(
   claim_lines = add_claims(claims, edit listed)
   clashes.refuse(:claim_id, claim_lines.map((id, line) => Mention(id, line)))
 
-  store = load_store(valuations, claim_lines, totals.values, with_medical_only)
+  store = load_store(valuations_source, valuations, claim_lines, totals.values)
   employers = group_by_employer(listed)
 
   // Every employer's id is one of those that were compared.
@@ -139,7 +139,7 @@ pub spec fn rows_have_real_ids() -> Bool {
     and (every ClaimRow.read(_) returned row {
       is_real_id(row.claim_id) and is_real_id(row.policy)
     })
-    and (every ValuationRow.read(_, _) returned row { is_real_id(row.claim_id) })
+    and (every ValuationRow.read(_) returned row { is_real_id(row.claim_id) })
 }
 
 spec fn is_real_id(id: Text) -> Bool {
@@ -148,7 +148,7 @@ spec fn is_real_id(id: Text) -> Bool {
 
 pub spec fn rows_have_real_dates() -> Bool {
   (every PolicyRow.read(_) returned row { is_real_date(row.valuation_date) })
-    and (every ValuationRow.read(_, _) returned row { is_real_date(row.date) })
+    and (every ValuationRow.read(_) returned row { is_real_date(row.date) })
 }
 
 spec fn is_real_date(date: Date) -> Bool {
@@ -303,25 +303,24 @@ fn add_claims(text: Str, edit policies: Map<Text, ListedPolicy>) -> Map<Text, In
 }
 
 fn load_store(
+  source: ValuationsSource,
   text: Str,
   claim_lines: Map<Text, Int>,
   control_total: Cents?,
-  with_medical_only: Bool,
 ) -> Store {
   claim if succeeds { ValuationRow.read.calls.size == rows.row_count(text) }
   claim if succeeds and control_total is some(total) { values_sum() == total }
   claim if succeeds {
-    every ValuationRow.read(_, _) returned row { claim_lines.has(row.claim_id) }
+    every ValuationRow.read(_) returned row { claim_lines.has(row.claim_id) }
   }
 
   var valuations = List<Valuation>(), lines = List<Int>(), sum: i128 = 0
-  extra_columns: List<Text> = if with_medical_only { ["medical_only"] } else { [] }
-  var reader = rows.Reader(:valuations, text, extra_columns)
+  var reader = rows.Reader(source, text)
   while reader.next() {
     invariant ValuationRow.read.calls.size + reader.rows_left() == rows.row_count(text)
     invariant sum == values_sum()
 
-    row = ValuationRow.read(reader, with_medical_only)
+    row = ValuationRow.read(reader)
     if not claim_lines.has(row.claim_id) {
       fail reader.problem("claim {row.claim_id} isn't in the claims file")
     }
@@ -337,13 +336,13 @@ fn load_store(
     sum += row.value_cents.cents
   }
 
-  refuse_wrong_total(:valuations, sum, control_total)
+  refuse_wrong_total(source, sum, control_total)
   Histories.load(valuations) catch conflict {
     later = valuations[conflict.second]
     earlier_line = lines[conflict.first]
     what = if later.value != valuations[conflict.first].value { "value" } else { "medical_only" }
     fail Problem(
-      :valuations,
+      source,
       lines[conflict.second],
       "claim {later.claim_id} has a different {what} for {later.valued_on} on line {earlier_line}",
     )

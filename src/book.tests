@@ -2,8 +2,20 @@ import ./helpers { claims_header, date, marked_header, policies_header, valuatio
 
 pub const one_policy = "p,acme,2026-07-01,1,2\n"
 
-pub fn book_of(policies: Str, claims: Str, valuations: Str) -> Book {
-  Book.read(policies_header + policies, claims_header + claims, valuations_header + valuations)
+// Reads three files that have these rows. `header` is the first line of the valuations file.
+pub fn book_of(
+  policies: Str,
+  claims: Str,
+  valuations: Str,
+  header: Str = valuations_header,
+  source: ValuationsSource = :valuations,
+) -> Book {
+  Book.read(
+    policies_header + policies,
+    claims_header + claims,
+    header + valuations,
+    valuations_source: source,
+  )
 }
 
 test "policies and claims are grouped and sorted" {
@@ -64,13 +76,8 @@ test "two values for one day are refused, with both lines" {
   }
 }
 
-fn marked_book(valuations: Str, with_medical_only: Bool = true) -> Book {
-  Book.read(
-    policies_header + one_policy,
-    "{claims_header}a,p\n",
-    valuations,
-    with_medical_only: with_medical_only,
-  )
+fn marked_book(valuations: Str, source: ValuationsSource = :marked_valuations) -> Book {
+  book_of(one_policy, "a,p\n", valuations, header: "", source: source)
 }
 
 fn is_marked(book: Book) -> Bool? {
@@ -87,24 +94,24 @@ test "any other cell is refused with its line, even on a late row, if the column
   cell = each("", " ", "y", "n", "1", "true", "yes.", "not", "ye\u{17f}", "no\u{a0}")
   text = "{marked_header}a,2026-01-01,5,yes\n\na,2026-07-02,5,{cell}\n"
   expect marked_book(text) fails Problem {
-    source: :valuations,
+    source: :marked_valuations,
     line: 4,
     message: "medical_only: must be yes or no",
   }
 
-  expect is_marked(marked_book(text, with_medical_only: false)) == false
+  expect is_marked(marked_book(text, :valuations)) == false
 }
 
 test "medical_only has to be on exactly one column if it's used, even with no rows" {
   expect marked_book(valuations_header) fails Problem {
-    source: :valuations,
+    source: :marked_valuations,
     line: 1,
     message: "there's no column named medical_only",
   }
 
   twice = "Medical_Only,{marked_header}"
   expect marked_book(twice) fails Problem { line: 1, message: "two columns have the same name", .. }
-  expect is_marked(marked_book(twice, with_medical_only: false)) is none
+  expect is_marked(marked_book(twice, :valuations)) is none
 }
 
 test "a yes and a no for one day are refused, with both lines, if the column is used" {
@@ -112,12 +119,12 @@ test "a yes and a no for one day are refused, with both lines, if the column is 
   rows_of_day = [first, first, second].map(mark => "a,2026-07-02,5,{mark}\n")
   text = marked_header + rows_of_day.join("")
   expect marked_book(text) fails Problem {
-    source: :valuations,
+    source: :marked_valuations,
     line: 4,
     message: "claim a has a different medical_only for 2026-07-02 on line 2",
   }
 
-  _ = marked_book(text, with_medical_only: false)
+  _ = marked_book(text, :valuations)
 }
 
 test "expected losses that don't fit are refused" {

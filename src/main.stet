@@ -13,7 +13,7 @@ import ./losses
 import ./money { WrittenCents }
 import ./plans { Plan }
 import ./rating { Employer }
-import ./rows { Problem }
+import ./rows { Problem, ValuationsSource }
 import ./worksheet
 
 // Computes each employer's experience modification, from claim values frozen at each policy's
@@ -67,12 +67,15 @@ fn read_inputs(options: Options) -> (Book, Plan) {
   }
 
   plan = read_plan(options)
-  with_medical_only = options.medical_share is not none
-  whole = Book.read(policies, claims, valuations, totals, with_medical_only) catch e {
+  whole = Book.read(policies, claims, valuations, totals, valuations_source(options)) catch e {
     fail refusal_for(e, options)
   }
 
   (whole, plan)
+}
+
+fn valuations_source(options: Options) -> ValuationsSource {
+  if options.medical_share is none { :valuations } else { :marked_valuations }
 }
 
 fn read_plan(options: Options) -> Plan {
@@ -93,7 +96,7 @@ fn refusal_for(problem: Problem, options: Options) -> Failure {
   file = match problem.source {
     :policies => options.policies.text()
     :claims => options.claims.text()
-    :valuations => options.valuations.text()
+    :valuations | :marked_valuations => options.valuations.text()
     :plan => options.plan?.text() else panic("a plan is read only if it was given")
   }
 
@@ -169,8 +172,8 @@ fn run(options: Options) {
   }
 
   // The medical_only column is read just if there's a share.
-  claim before Book.read(_, _, _, _, with_medical_only) {
-    with_medical_only == (options.medical_share is not none)
+  claim before Book.read(_, _, _, _, source) {
+    (source is :marked_valuations) == (options.medical_share is not none)
   }
 
   // No worksheet is printed unless each file adds up to the total that was given for it.

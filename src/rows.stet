@@ -4,13 +4,17 @@ import ./dates { PlausibleDate }
 import ./ids { Id }
 import ./money { WrittenCents }
 
-// A file, with the columns that it always needs.
-pub table Source | columns: [Str] {
-  policies       | ["policy", "employer", "valuation_date", "expected_primary_cents", "expected_excess_cents"]
-  claims         | ["claim", "policy"]
-  valuations     | ["claim", "date", "value_cents"]
-  plan           | ["from_cents", "below_cents", "weight", "ballast_cents", "loss_limit_cents", "max_mod"]
+// A file, with every column that is read from it.
+pub table Source    | columns: [Str] {
+  policies          | ["policy", "employer", "valuation_date", "expected_primary_cents", "expected_excess_cents"]
+  claims            | ["claim", "policy"]
+  valuations        | ["claim", "date", "value_cents"]
+  marked_valuations | ["claim", "date", "value_cents", "medical_only"]
+  plan              | ["from_cents", "below_cents", "weight", "ballast_cents", "loss_limit_cents", "max_mod"]
 }
+
+// A run with a medical share reads its valuations as marked ones.
+pub type ValuationsSource = Source where it is :valuations | :marked_valuations
 
 // Something in a file that stops the run. It has no line if it's about the whole file.
 pub data Problem { source: Source, line: Int?, message: Text }
@@ -50,23 +54,22 @@ pub fn ClaimRow.read(reader: Reader) -> ClaimRow {
   ClaimRow { claim_id: reader.id("claim"), policy: reader.id("policy") }
 }
 
-pub fn ValuationRow.read(reader: Reader, with_medical_only: Bool = false) -> ValuationRow {
+pub fn ValuationRow.read(reader: Reader) -> ValuationRow {
   ValuationRow {
     claim_id: reader.id("claim"),
     date: reader.date("date"),
     value_cents: reader.cents("value_cents"),
-    medical_only: with_medical_only and reader.yes_or_no("medical_only"),
+    medical_only: reader.source is :marked_valuations and reader.yes_or_no("medical_only"),
   }
 }
 
 // Goes through a file's rows that have data. It matches the header itself, because csv's named
 // reader refuses a blank row of another width, and any name that's on two columns.
 pub type Reader {
-  source: Source,
+  pub readonly source: Source,
   file: csv.Reader,
   width: Size,
-  columns: List<Text>,
-  positions: List<Size>,
+  positions: List<Size>,  // Where each of the source's columns is in a row.
 }
   claim not @file.is_exact() and @file.separator_byte() == ','
 
@@ -83,7 +86,7 @@ spec fn has_data(row: [List<u8>]) -> Bool {
   }
 }
 
-pub fn Reader.new(source: Source, text: Str, extra_columns: [Text] = []) -> Reader {
+pub fn Reader.new(source: Source, text: Str) -> Reader {
   claim if succeeds { result.rows_left() == row_count(text) }
 
   var file = csv.reader(text, ',')
@@ -91,17 +94,16 @@ pub fn Reader.new(source: Source, text: Str, extra_columns: [Text] = []) -> Read
     fail Problem(source, 1, "there's no column named {source.columns[0]}")
   }
 
-  columns = source.columns.map(column => copy column) + extra_columns
   header = file.row.map(name => name.trim().lower_ascii())
-  if columns.any(column => header.count(name => name == column) > 1) {
+  if source.columns.any(column => header.count(name => name == column) > 1) {
     fail Problem(source, file.line, "{csv.ErrorKind.duplicate_column.message()}")
   }
 
-  positions: List<Size> = columns.map(
+  positions: List<Size> = source.columns.map(
     column => header.find_where(name => name == column)
       else fail Problem(source, file.line, "there's no column named {column}")
   )
-  Reader { source, width: header.size, columns, positions, file }
+  Reader { source, width: header.size, positions, file }
 }
 
 // Moves to the next row, or returns false if there's none.
@@ -141,8 +143,8 @@ fn next_with_data(source: Source, edit file: csv.Reader) -> Bool {
 const padding = ascii_set(" \t")
 
 pub fn Reader.cell(self, column: Str) -> Str {
-  at = @columns.find_where(name => name == column)
-    else panic("a reader is made with every column that's read")
+  at = @source.columns.find_where(name => name == column)
+    else panic("Source lists every column that's read")
   @file.row[@positions[at]].trim_chars(padding)
 }
 

@@ -81,7 +81,7 @@ pub fn problem_with(source: Source, row: Str, cell: Str) -> Text? {
     match source {
       :policies => _ = PolicyRow.read(reader)
       :claims => _ = ClaimRow.read(reader)
-      :valuations => _ = ValuationRow.read(reader)
+      :valuations | :marked_valuations => _ = ValuationRow.read(reader)
       :plan => panic("plans.tests tries a plan's cells")
     }
   } catch problem {

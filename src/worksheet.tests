@@ -1,6 +1,6 @@
-import ./book { Book, book_of }
+import ./book { book_of }
 import ./formula { MaxMod, Terms }
-import ./helpers { claims_header, marked_header, policies_header }
+import ./helpers { marked_header }
 import ./rating as ratings
 
 const usual = Terms { weight: 0.25, ballast: 1000 }
@@ -79,12 +79,13 @@ test "claims above the limit are listed with their values, before those left out
 
 test "medical-only claims are listed first, and as limited only if their share is above it" {
   plan = Plan.flat(500, Terms { ..usual, loss_limit: 900 }, 0.5)
-  book = Book.read(
-    "{policies_header}p,Acme,2026-07-01,200,400\n",
-    "{claims_header}a,p\nb,p\nc,p\n\"d\nforged\",p\n",
-    "{marked_header}a,2026-07-02,1,yes\nb,2026-07-01,1800,yes\nc,2026-07-01,901,no\n"
+  book = book_of(
+    "p,Acme,2026-07-01,200,400\n",
+    "a,p\nb,p\nc,p\n\"d\nforged\",p\n",
+    "a,2026-07-02,1,yes\nb,2026-07-01,1800,yes\nc,2026-07-01,901,no\n"
       + "\"d\nforged\",2026-07-01,1801,yes\n",
-    with_medical_only: true,
+    marked_header,
+    :marked_valuations,
   )
   sheet = format(ratings.rate(book.employers[0], book.store, plan), plan)
   expect sheet.lines()[10..19] == [

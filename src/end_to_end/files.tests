@@ -1,6 +1,6 @@
 // The files' rows: what's skipped, what's refused, and the line that a refusal names.
 import server/scenarios { CommandResult, run_command }
-import ../helpers { policies_header }
+import ../helpers { marked_header, policies_header, valuations_header }
 import ../rows
 import ./runs {
   example_claims, example_policies, example_run, one_policy, policies_of, refusal, two_claims,
@@ -89,15 +89,28 @@ test "a damaged file is either rated or refused in one line" (
   position: u8,
   new_byte: u8?,
 ) with scenarios {
-  with_rows(one_policy, "a,p\n\"b\",p\n", "a,2026-01-01,1300\r\nb,2026-07-02,9\n", () => {
+  (name, command) = match source {
+    :policies => ("p.csv", copy usual)
+    :claims => ("c.csv", copy usual)
+    :valuations => ("v.csv", copy usual)
+    :marked_valuations => ("v.csv", "{usual} --medical-share 0.3")
+    :plan => ("plan.csv", copy with_plan)
+  }
+
+  (header, valuations) = if source is :marked_valuations {
+    (marked_header, "a,2026-01-01,1300,yes\r\nb,2026-07-02,9,no\n")
+  } else {
+    (valuations_header, "a,2026-01-01,1300\r\nb,2026-07-02,9\n")
+  }
+
+  with_rows(one_policy, "a,p\n\"b\",p\n", valuations, header, () => {
     write_plan("0,600,0.5,10,700,1.3\n600,,0.25,1000,,\n")
-    name = if source is :plan { "plan.csv" } else { "{source.name.first_bytes(1)}.csv" }
     var contents = scenarios.read_file_bytes(name) else panic("it was just written")
     at = Int(position) % contents.size
     if new_byte is some(byte) { contents[at] = byte } else { contents.truncate(at) }
     scenarios.write_file(name, contents)
 
-    outcome = run_command(if source is :plan { with_plan } else { usual })
+    outcome = run_command(command)
     if outcome.exit_code == 0 {
       expect outcome.stderr == ""
     } else {
