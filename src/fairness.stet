@@ -1,6 +1,6 @@
 // Proves that an employer never gains from a worse claim, or loses by a medical share. Each rule
 // compares any two ratings that add up, as `rating.rate` claims that all of its own do.
-import ./formula
+import ./formula { Share }
 import ./losses { Losses }
 import ./money { Cents }
 import ./plans { Plan }
@@ -72,7 +72,7 @@ pub proof fn a_share_only_lowers_medical_claims(
   }
 
   claim reduced.modification.hundredths <= whole.modification.hundredths
-  claim if plan.medical_share?.units == 10_000 {
+  claim if is_whole(plan.medical_share) {
     reduced.modification.hundredths == whole.modification.hundredths
   }
 
@@ -82,7 +82,7 @@ pub proof fn a_share_only_lowers_medical_claims(
   prove every at, policy in reduced.policies {
     only_medical_claims_are_lower(policy.claims, whole.policies[at].claims, plan)
       and is_no_smaller(policy, whole.policies[at])
-      and if plan.medical_share?.units == 10_000 { is_no_smaller(whole.policies[at], policy) }
+      and if is_whole(plan.medical_share) { is_no_smaller(whole.policies[at], policy) }
   } by {
     reduced_claims_add_up_to_less(
       policy,
@@ -94,10 +94,12 @@ pub proof fn a_share_only_lowers_medical_claims(
   }
 
   larger_policies_never_lower_the_mod(reduced, plan, whole, plain_plan)
-  if plan.medical_share?.units == 10_000 {
+  if is_whole(plan.medical_share) {
     larger_policies_never_lower_the_mod(whole, plain_plan, reduced, plan)
   }
 }
+
+spec fn is_whole(share: Share?) -> Bool { share == 1 }
 
 spec fn have_same_values(one: FrozenPolicy, other: FrozenPolicy) -> Bool {
   one.expected == other.expected
@@ -112,7 +114,7 @@ spec fn only_medical_claims_are_lower(
   plan: Plan,
 ) -> Bool {
   reduced.size == whole.size and every at, each in reduced {
-    if each.loss?.is_medical_only == true and plan.medical_share?.units != 10_000 {
+    if each.loss?.is_medical_only == true and not is_whole(plan.medical_share) {
       primary(each) <= primary(whole[at]) and excess(each) <= excess(whole[at])
     } else {
       primary(each) == primary(whole[at]) and excess(each) == excess(whole[at])
@@ -132,7 +134,7 @@ proof fn reduced_claims_add_up_to_less(
   require have_same_values(reduced, whole)
   claim only_medical_claims_are_lower(reduced.claims, whole.claims, plan)
   claim is_no_smaller(reduced, whole)
-  claim if plan.medical_share?.units == 10_000 { is_no_smaller(whole, reduced) }
+  claim if is_whole(plan.medical_share) { is_no_smaller(whole, reduced) }
 
   prove only_medical_claims_are_lower(reduced.claims, whole.claims, plan)
 

@@ -4,6 +4,7 @@ import ./money { Cents }
 
 pub type Fraction = Decimal(4)
 pub type Weight = Fraction where 0 <= it <= 1
+pub type Share = Fraction where 0 <= it <= 1  // How much of a medical-only claim's value counts.
 pub type Factor = Decimal(2)
 pub type MaxMod = Factor where 1 <= it <= 99.99
 
@@ -27,7 +28,7 @@ pub data Modification {
 // There are no expected losses and no ballast, so the ratio would divide by zero.
 pub data NothingExpected {}
 
-const weight_scale = 10_000  // The units in a Weight of 1.
+const fraction_scale = 10_000  // The units in a Fraction of 1.
 
 // Says whether `rounded` is the whole number nearest to the ratio, with a half going up.
 pub spec fn is_rounded(rounded: Int, numerator: Int, denominator: Int) -> Bool {
@@ -86,14 +87,14 @@ pub fn modification(actual: Losses, expected: Losses, terms: Terms) -> Modificat
   Modification { weighted_excess, numerator, denominator, before_maximum, hundredths }
 }
 
-// The two shares are rounded together. Rounded apart, they could add a cent to equal amounts.
+// The two products are rounded together. Rounded apart, they could add a cent to equal amounts.
 fn weigh(actual: Cents, expected: Cents, weight: Weight) -> Cents {
-  scaled = i128(actual) * weight.units + i128(expected) * (weight_scale - weight.units)
-  Cents(divide_half_up(scaled, weight_scale))
+  scaled = i128(actual) * weight.units + i128(expected) * (fraction_scale - weight.units)
+  Cents(divide_half_up(scaled, fraction_scale))
 }
 
-pub fn share_of(amount: Cents, share: Weight) -> Cents {
-  Cents(divide_half_up(i128(amount) * share.units, weight_scale))
+pub fn share_of(amount: Cents, share: Share) -> Cents {
+  Cents(divide_half_up(i128(amount) * share.units, fraction_scale))
 }
 
 fn divide_half_up(numerator: i128, denominator: i128) -> i128 {

@@ -7,7 +7,7 @@ import cli
 import io
 import system
 import ./book { Book, ControlTotals }
-import ./formula { Terms, Weight }
+import ./formula { Share, Terms, Weight }
 import ./history { Histories }
 import ./losses
 import ./money { WrittenCents }
@@ -29,7 +29,7 @@ data Options {
   weight: Weight?,         // without a plan: how far an employer's own excess losses count
   ballast: WrittenCents?,  // without a plan: added to both actual and expected losses
   // how much of a claim counts if VALUATIONS has yes in its medical_only column
-  medical_share: Weight?,
+  medical_share: Share?,
   values_total: WrittenCents?,  // what value_cents adds up to, over every row of VALUATIONS
   // what both expected columns add up to, over every row of POLICIES
   expected_total: WrittenCents?,

@@ -1,5 +1,5 @@
 // A bureau's rating plan, which sets an employer's terms by its size.
-import ./formula { Factor, Fraction, MaxMod, Terms, Weight }
+import ./formula { Factor, Fraction, MaxMod, Share, Terms, Weight }
 import ./money { Cents }
 import ./rows { Problem, Reader }
 
@@ -13,7 +13,7 @@ pub spec fn Band.covers(self, amount: Int) -> Bool {
 
 pub type Plan {
   pub readonly split_point: Cents,
-  pub readonly medical_share: Weight?,  // How much of a medical-only claim's value counts.
+  pub readonly medical_share: Share?,
   pub readonly bands: List<Band>,
   pub readonly is_flat: Bool,  // Its one band only holds the options, so worksheets don't show it.
 }
@@ -25,11 +25,11 @@ spec fn are_end_to_end(bands: [Band]) -> Bool {
 }
 
 // The same terms for employers of every size.
-pub fn Plan.flat(split_point: Cents, terms: Terms, medical_share: Weight? = none) -> Plan {
+pub fn Plan.flat(split_point: Cents, terms: Terms, medical_share: Share? = none) -> Plan {
   Plan { split_point, medical_share, bands: [Band { from: 0, below: none, terms }], is_flat: true }
 }
 
-pub fn Plan.read(text: Str, split_point: Cents, medical_share: Weight? = none) -> Plan {
+pub fn Plan.read(text: Str, split_point: Cents, medical_share: Share? = none) -> Plan {
   claim if succeeds { result.split_point == split_point and not result.is_flat }
   claim if succeeds { result.medical_share == medical_share }
 
@@ -153,7 +153,7 @@ type Flaw = gap(Cents) | overlap(Cents) | no_top_band(Cents)
 spec fn cover_count(bands: [Band], amount: Int) -> Int { bands.count(band => band.covers(amount)) }
 
 // The bands may be in any order.
-fn Plan.of_bands(split_point: Cents, bands: [Band], medical_share: Weight? = none) -> Plan {
+fn Plan.of_bands(split_point: Cents, bands: [Band], medical_share: Share? = none) -> Plan {
   claim if succeeds {
     result.split_point == split_point
       and result.medical_share == medical_share

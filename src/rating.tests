@@ -1,6 +1,6 @@
 import sim
 import tasks
-import ./formula { Terms, Weight }
+import ./formula { Share, Terms }
 import ./helpers { date }
 import ./history { valued }
 
@@ -101,7 +101,7 @@ test "adding a claim, and then raising it, never lowers the mod" (
   another: u32,
   split_point: Cents,
   terms: Terms,
-  medical_share: Weight?,
+  medical_share: Share?,
   is_medical_only: Bool,
 ) {
   generated = Plan.flat(split_point, terms, medical_share)

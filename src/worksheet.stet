@@ -1,6 +1,6 @@
 // Lays out an employer's rating so that an analyst can check it by hand.
 import unicode
-import ./formula { Fraction, Weight }
+import ./formula { Fraction, Share }
 import ./losses { Losses }
 import ./money { Cents }
 import ./plans { Band, Plan }
@@ -35,7 +35,7 @@ fn band_line(band: Band) -> Text {
   "Band: {two_places(band.from)} {end}. Loss limit: {limit}. Maximum mod: {maximum}.\n"
 }
 
-fn policy_section(policy: FrozenPolicy, medical_share: Weight?, loss_limit: Cents?) -> Text {
+fn policy_section(policy: FrozenPolicy, medical_share: Share?, loss_limit: Cents?) -> Text {
   var counted = List<List<Text>>(), medical = "", limited = "", left_out = ""
   for each in policy.claims {
     id = printed(each.id)
@@ -50,8 +50,8 @@ fn policy_section(policy: FrozenPolicy, medical_share: Weight?, loss_limit: Cent
 
   var section = "Policy {printed(policy.id)}, valued as of {policy.valuation_date}\n"
   section.add(loss_table(counted, policy.actual, policy.expected))
-  if medical_share is some(part) and not medical.is_empty() {
-    section.add("  Medical only, counted at {fraction(part)}:\n{medical}")
+  if medical_share is some(share) and not medical.is_empty() {
+    section.add("  Medical only, counted at {fraction(share)}:\n{medical}")
   }
 
   if loss_limit is some(limit) and not limited.is_empty() {
@@ -107,11 +107,11 @@ fn loss_row(label: Str, valued_on: Str, losses: Losses) -> List<Text> {
 fn calculation(rating: Rating) -> Text {
   mod = rating.modification
   terms = rating.band.terms
-  own_share = share(terms.weight, rating.actual.excess)
-  expected_share = share(1 - terms.weight, rating.expected.excess)
+  own_product = product(terms.weight, rating.actual.excess)
+  expected_product = product(1 - terms.weight, rating.expected.excess)
   var rows: List<List<Text>> = [
     ["  Actual primary", two_places(rating.actual.primary)],
-    ["  Weighted excess", two_places(mod.weighted_excess), "{own_share} + {expected_share}"],
+    ["  Weighted excess", two_places(mod.weighted_excess), "{own_product} + {expected_product}"],
     ["  Ballast", two_places(terms.ballast)],
     ["  Adjusted actual", two_places(mod.numerator), "the sum of those three"],
     ["  Adjusted expected", two_places(mod.denominator), "expected loss + ballast"],
@@ -128,7 +128,7 @@ fn calculation(rating: Rating) -> Text {
   "Calculation\n" + unicode.format_table(rows, [:left, :right, :left])
 }
 
-fn share(weight: Fraction, cents: Int) -> Text { "{fraction(weight)} x {two_places(cents)}" }
+fn product(weight: Fraction, cents: Int) -> Text { "{fraction(weight)} x {two_places(cents)}" }
 
 fn fraction(number: Fraction) -> Text { number.text().without_trailing_zeros() }
 

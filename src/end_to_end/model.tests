@@ -156,8 +156,8 @@ fn worksheet(employer: Str, policies: [ModelPolicy], plan: ModelPlan) -> Text {
 
   rest = 10_000 - band.weight
   weighted = nearest(actual.excess * band.weight + expected.excess * rest, 10_000)
-  own_share = "{fraction(band.weight)} x {dollars(actual.excess)}"
-  expected_share = "{fraction(rest)} x {dollars(expected.excess)}"
+  own_product = "{fraction(band.weight)} x {dollars(actual.excess)}"
+  expected_product = "{fraction(rest)} x {dollars(expected.excess)}"
   ratio = nearest(100 * (actual.primary + weighted + ballast), expected.total() + ballast)
   var mod = dollars(ratio), last_rows = "Modification {mod} adjusted actual / adjusted expected"
   if band.max_hundredths is some(most) and ratio > most {
@@ -180,7 +180,7 @@ fn worksheet(employer: Str, policies: [ModelPolicy], plan: ModelPlan) -> Text {
 
     Calculation
     Actual primary {dollars(actual.primary)}
-    Weighted excess {dollars(weighted)} {own_share} + {expected_share}
+    Weighted excess {dollars(weighted)} {own_product} + {expected_product}
     Ballast {dollars(ballast)}
     Adjusted actual {dollars(actual.primary + weighted + ballast)} the sum of those three
     Adjusted expected {dollars(expected.total() + ballast)} expected loss + ballast
