@@ -2,27 +2,33 @@
 // compares any two ratings that add up, as `rating.rate` claims that all of its own do.
 import ./formula { Share }
 import ./losses { Losses }
-import ./money { Cents }
 import ./plans { Plan }
-import ./rating { FrozenClaim, FrozenPolicy, Loss, Rating, adds_up, follows_plan, policy_adds_up }
+import ./rating {
+  FrozenClaim, FrozenPolicy, Loss, LossRules, Rating, adds_up, follows_rules, policy_adds_up,
+}
 
 // Any number of claims may be raised at once, and a claim that was left out may gain a value. With
 // a share, a claim that had a value mustn't become medical-only, since that can make its loss
 // smaller.
-pub proof fn raising_claims_never_lowers_the_mod(earlier: Rating, later: Rating, plan: Plan) {
-  require are_comparable(earlier, later, plan)
+pub proof fn raising_claims_never_lowers_the_mod(
+  earlier: Rating,
+  later: Rating,
+  plan: Plan,
+  share: Share?,
+) {
+  require are_comparable(earlier, later, plan, share)
   require every at, policy in earlier.policies {
-    are_raised(policy.claims, later.policies[at].claims, plan)
+    are_raised(policy.claims, later.policies[at].claims, share)
   }
 
   claim earlier.modification.hundredths <= later.modification.hundredths
 
-  losses_never_change_the_band(earlier, later, plan)
+  losses_never_change_the_band(earlier, later, plan, share)
   prove every at, policy in earlier.policies { is_no_smaller(policy, later.policies[at]) } by {
-    raised_claims_add_up_to_more(policy, later.policies[at], plan, earlier.band.terms.loss_limit)
+    raised_claims_add_up_to_more(policy, later.policies[at], earlier.loss_rules)
   }
 
-  larger_policies_never_lower_the_mod(earlier, plan, later, plan)
+  larger_policies_never_lower_the_mod(earlier, later, plan)
 }
 
 // The new claim may be in any policy, at any position, and with any value or none.
@@ -30,10 +36,11 @@ pub proof fn adding_a_claim_never_lowers_the_mod(
   earlier: Rating,
   later: Rating,
   plan: Plan,
+  share: Share?,
   policy_at: Int,
   claim_at: Int,
 ) {
-  require are_comparable(earlier, later, plan)
+  require are_comparable(earlier, later, plan, share)
   require 0 <= policy_at < later.policies.size,
     0 <= claim_at < later.policies[policy_at].claims.size
   require every at, policy in later.policies {
@@ -44,35 +51,32 @@ pub proof fn adding_a_claim_never_lowers_the_mod(
   claim earlier.modification.hundredths <= later.modification.hundredths
 
   // Both ratings have the same limit, so the other claims count for what they did.
-  losses_never_change_the_band(earlier, later, plan)
+  losses_never_change_the_band(earlier, later, plan, share)
   prove every at, policy in earlier.policies { is_no_smaller(policy, later.policies[at]) } by {
-    totals_by_claim(policy, plan, earlier.band.terms.loss_limit)
-    totals_by_claim(later.policies[at], plan, later.band.terms.loss_limit)
+    totals_by_claim(policy, earlier.loss_rules)
+    totals_by_claim(later.policies[at], later.loss_rules)
   }
 
-  larger_policies_never_lower_the_mod(earlier, plan, later, plan)
+  larger_policies_never_lower_the_mod(earlier, later, plan)
 }
 
-// The same values are rated with a share and without one, under plans that are otherwise the same.
+// The same values are rated under one plan, with a share and without one.
 pub proof fn a_share_only_lowers_medical_claims(
   reduced: Rating,
-  plan: Plan,
   whole: Rating,
-  plain_plan: Plan,
+  plan: Plan,
+  share: Share?,
 ) {
-  require adds_up(reduced, plan), adds_up(whole, plain_plan)
-  require plain_plan.medical_share is none,
-    plain_plan.split_point == plan.split_point,
-    plain_plan.bands == plan.bands
+  require adds_up(reduced, plan, share), adds_up(whole, plan, none)
   require reduced.policies.size == whole.policies.size,
     every at, policy in reduced.policies { have_same_values(policy, whole.policies[at]) }
 
   claim every at, policy in reduced.policies {
-    only_medical_claims_are_lower(policy.claims, whole.policies[at].claims, plan)
+    only_medical_claims_are_lower(policy.claims, whole.policies[at].claims, share)
   }
 
   claim reduced.modification.hundredths <= whole.modification.hundredths
-  claim if is_whole(plan.medical_share) {
+  claim if is_one(share) {
     reduced.modification.hundredths == whole.modification.hundredths
   }
 
@@ -80,26 +84,18 @@ pub proof fn a_share_only_lowers_medical_claims(
 
   plans.only_one_band_covers(plan, reduced.expected.total, reduced.band, whole.band)
   prove every at, policy in reduced.policies {
-    only_medical_claims_are_lower(policy.claims, whole.policies[at].claims, plan)
+    only_medical_claims_are_lower(policy.claims, whole.policies[at].claims, share)
       and is_no_smaller(policy, whole.policies[at])
-      and if is_whole(plan.medical_share) { is_no_smaller(whole.policies[at], policy) }
+      and if is_one(share) { is_no_smaller(whole.policies[at], policy) }
   } by {
-    reduced_claims_add_up_to_less(
-      policy,
-      plan,
-      whole.policies[at],
-      plain_plan,
-      reduced.band.terms.loss_limit,
-    )
+    reduced_claims_add_up_to_less(policy, whole.policies[at], reduced.loss_rules)
   }
 
-  larger_policies_never_lower_the_mod(reduced, plan, whole, plain_plan)
-  if is_whole(plan.medical_share) {
-    larger_policies_never_lower_the_mod(whole, plain_plan, reduced, plan)
-  }
+  larger_policies_never_lower_the_mod(reduced, whole, plan)
+  if is_one(share) { larger_policies_never_lower_the_mod(whole, reduced, plan) }
 }
 
-spec fn is_whole(share: Share?) -> Bool { share == 1 }
+spec fn is_one(share: Share?) -> Bool { share == 1 }
 
 spec fn have_same_values(one: FrozenPolicy, other: FrozenPolicy) -> Bool {
   one.expected == other.expected
@@ -111,10 +107,10 @@ spec fn have_same_values(one: FrozenPolicy, other: FrozenPolicy) -> Bool {
 spec fn only_medical_claims_are_lower(
   reduced: [FrozenClaim],
   whole: [FrozenClaim],
-  plan: Plan,
+  share: Share?,
 ) -> Bool {
   reduced.size == whole.size and every at, each in reduced {
-    if each.loss?.is_medical_only == true and not is_whole(plan.medical_share) {
+    if each.loss?.is_medical_only == true and not is_one(share) {
       primary(each) <= primary(whole[at]) and excess(each) <= excess(whole[at])
     } else {
       primary(each) == primary(whole[at]) and excess(each) == excess(whole[at])
@@ -124,34 +120,32 @@ spec fn only_medical_claims_are_lower(
 
 proof fn reduced_claims_add_up_to_less(
   reduced: FrozenPolicy,
-  plan: Plan,
   whole: FrozenPolicy,
-  plain_plan: Plan,
-  limit: Cents?,
+  rules: LossRules,
 ) {
-  require policy_adds_up(reduced, plan, limit), policy_adds_up(whole, plain_plan, limit)
-  require plain_plan.medical_share is none, plain_plan.split_point == plan.split_point
+  require policy_adds_up(reduced, rules),
+    policy_adds_up(whole, LossRules { ..rules, medical_share: none })
   require have_same_values(reduced, whole)
-  claim only_medical_claims_are_lower(reduced.claims, whole.claims, plan)
+  claim only_medical_claims_are_lower(reduced.claims, whole.claims, rules.medical_share)
   claim is_no_smaller(reduced, whole)
-  claim if is_whole(plan.medical_share) { is_no_smaller(whole, reduced) }
+  claim if is_one(rules.medical_share) { is_no_smaller(whole, reduced) }
 
-  prove only_medical_claims_are_lower(reduced.claims, whole.claims, plan)
+  prove only_medical_claims_are_lower(reduced.claims, whole.claims, rules.medical_share)
 
-  totals_by_claim(reduced, plan, limit)
-  totals_by_claim(whole, plain_plan, limit)
+  totals_by_claim(reduced, rules)
+  totals_by_claim(whole, LossRules { ..rules, medical_share: none })
 }
 
-// They're rated under one plan, and their policies have the same expected losses.
-spec fn are_comparable(earlier: Rating, later: Rating, plan: Plan) -> Bool {
-  adds_up(earlier, plan)
-    and adds_up(later, plan)
+// They're rated under one plan and share, and their policies have the same expected losses.
+spec fn are_comparable(earlier: Rating, later: Rating, plan: Plan, share: Share?) -> Bool {
+  adds_up(earlier, plan, share)
+    and adds_up(later, plan, share)
     and earlier.policies.size == later.policies.size
     and every at, policy in earlier.policies { policy.expected == later.policies[at].expected }
 }
 
-proof fn losses_never_change_the_band(earlier: Rating, later: Rating, plan: Plan) {
-  require are_comparable(earlier, later, plan)
+proof fn losses_never_change_the_band(earlier: Rating, later: Rating, plan: Plan, share: Share?) {
+  require are_comparable(earlier, later, plan, share)
   claim earlier.expected == later.expected and earlier.band == later.band
 
   prove earlier.expected == later.expected
@@ -159,10 +153,9 @@ proof fn losses_never_change_the_band(earlier: Rating, later: Rating, plan: Plan
   plans.only_one_band_covers(plan, earlier.expected.total, earlier.band, later.band)
 }
 
-spec fn are_raised(earlier: [FrozenClaim], later: [FrozenClaim], plan: Plan) -> Bool {
+spec fn are_raised(earlier: [FrozenClaim], later: [FrozenClaim], share: Share?) -> Bool {
   earlier.size == later.size and every at, each in earlier {
-    value(each) <= value(later[at])
-      and (plan.medical_share is none or not becomes_medical_only(each, later[at]))
+    value(each) <= value(later[at]) and (share is none or not becomes_medical_only(each, later[at]))
   }
 }
 
@@ -178,8 +171,8 @@ spec fn is_no_smaller(earlier: FrozenPolicy, later: FrozenPolicy) -> Bool {
   earlier.actual.primary <= later.actual.primary and earlier.actual.excess <= later.actual.excess
 }
 
-proof fn totals_by_claim(policy: FrozenPolicy, plan: Plan, limit: Cents?) {
-  require policy_adds_up(policy, plan, limit)
+proof fn totals_by_claim(policy: FrozenPolicy, rules: LossRules) {
+  require policy_adds_up(policy, rules)
   claim policy.actual.primary == policy.claims.sum(each => primary(each))
   claim policy.actual.excess == policy.claims.sum(each => excess(each))
 
@@ -205,42 +198,37 @@ proof fn larger_items_add_up_to_more(smaller: [Losses], larger: [Losses]) {
   claim smaller.sum(item => item.excess) <= larger.sum(item => item.excess)
 }
 
-proof fn a_raised_claim_counts_for_more(earlier: Loss, later: Loss, plan: Plan, limit: Cents?) {
-  require follows_plan(earlier, plan, limit), follows_plan(later, plan, limit)
+proof fn a_raised_claim_counts_for_more(earlier: Loss, later: Loss, rules: LossRules) {
+  require follows_rules(earlier, rules), follows_rules(later, rules)
   require earlier.value <= later.value
-  require plan.medical_share is none or earlier.is_medical_only or not later.is_medical_only
+  require rules.medical_share is none or earlier.is_medical_only or not later.is_medical_only
   claim earlier.parts.primary <= later.parts.primary and earlier.parts.excess <= later.parts.excess
 }
 
 proof fn raised_claims_add_up_to_more(
   earlier: FrozenPolicy,
   later: FrozenPolicy,
-  plan: Plan,
-  limit: Cents?,
+  rules: LossRules,
 ) {
-  require policy_adds_up(earlier, plan, limit), policy_adds_up(later, plan, limit)
-  require are_raised(earlier.claims, later.claims, plan)
+  require policy_adds_up(earlier, rules), policy_adds_up(later, rules)
+  require are_raised(earlier.claims, later.claims, rules.medical_share)
   claim is_no_smaller(earlier, later)
 
   prove every at, each in earlier.claims {
     primary(each) <= primary(later.claims[at]) and excess(each) <= excess(later.claims[at])
   } by {
     if each.loss is some(one) and later.claims[at].loss is some(other) {
-      a_raised_claim_counts_for_more(one, other, plan, limit)
+      a_raised_claim_counts_for_more(one, other, rules)
     }
   }
 
-  totals_by_claim(earlier, plan, limit)
-  totals_by_claim(later, plan, limit)
+  totals_by_claim(earlier, rules)
+  totals_by_claim(later, rules)
 }
 
-proof fn larger_policies_never_lower_the_mod(
-  earlier: Rating,
-  earlier_plan: Plan,
-  later: Rating,
-  later_plan: Plan,
-) {
-  require adds_up(earlier, earlier_plan), adds_up(later, later_plan)
+proof fn larger_policies_never_lower_the_mod(earlier: Rating, later: Rating, plan: Plan) {
+  require adds_up(earlier, plan, earlier.loss_rules.medical_share),
+    adds_up(later, plan, later.loss_rules.medical_share)
   require earlier.expected == later.expected, earlier.band == later.band
   require earlier.policies.size == later.policies.size
   require every at, policy in earlier.policies { is_no_smaller(policy, later.policies[at]) }

@@ -82,14 +82,12 @@ fn read_plan(options: Options) -> Plan {
   split_point = options.split_point.cents
   if options.plan is some(file) {
     text = read_file(file)
-    return Plan.read(text, split_point, options.medical_share) catch e {
-      fail refusal_for(e, options)
-    }
+    return Plan.read(text, split_point) catch e { fail refusal_for(e, options) }
   }
 
   (some(weight), some(ballast)) =
     (options.weight, options.ballast) else panic("Options needs both if there's no plan")
-  Plan.flat(split_point, Terms { weight, ballast: ballast.cents }, options.medical_share)
+  Plan.flat(split_point, Terms { weight, ballast: ballast.cents })
 }
 
 fn refusal_for(problem: Problem, options: Options) -> Failure {
@@ -104,10 +102,10 @@ fn refusal_for(problem: Problem, options: Options) -> Failure {
   :refused("{place}: {problem.message}")
 }
 
-fn worksheet_for(employer: Employer, book: Book, plan: Plan) -> Text {
+fn worksheet_for(employer: Employer, book: Book, plan: Plan, medical_share: Share?) -> Text {
   claim if succeeds { is_worksheet_of(result, employer, plan) }
 
-  rated = rating.rate(employer, book.store, plan) catch e {
+  rated = rating.rate(employer, book.store, plan, medical_share) catch e {
     reason = match e {
       losses.TooLarge(_) => "its losses are too large to add up"
       formula.NothingExpected(_) => "its expected losses and the ballast are both zero"
@@ -121,20 +119,20 @@ fn worksheet_for(employer: Employer, book: Book, plan: Plan) -> Text {
 
 // The sheet was laid out from a rating of that employer.
 spec fn is_worksheet_of(sheet: Text, employer: Employer, plan: Plan) -> Bool {
-  any rating.rate(asked, _, _) returned rated {
+  any rating.rate(asked, _, _, _) returned rated {
     asked == employer and any worksheet.format(shown, shown_plan) returned text {
       shown == rated and shown_plan == plan and text == sheet
     }
   }
 }
 
-fn worksheets_for(book: Book, plan: Plan) -> List<Text> {
+fn worksheets_for(book: Book, plan: Plan, medical_share: Share?) -> List<Text> {
   claim if succeeds {
     result.size == book.employers.size
       and every at, employer in book.employers { is_worksheet_of(result[at], employer, plan) }
   }
 
-  book.employers.map(employer => worksheet_for(employer, book, plan))
+  book.employers.map(employer => worksheet_for(employer, book, plan, medical_share))
 }
 
 const divider: Text = "\n{"=".repeat(72)}\n\n"
@@ -161,13 +159,15 @@ fn print_sheets(sheets: [Text]) {
 
 fn run(options: Options) {
   // The worksheets are for the book that was read, with the options just as they were given.
-  claim before worksheets_for(used_book, used_plan) {
+  claim before worksheets_for(used_book, used_plan, share) {
     is_plan_of(used_plan, options)
+      and share == options.medical_share
       and any Book.read(_, _, _, _, _) returned whole { identical(used_book, whole) }
   }
 
-  claim before rating.rate(_, store, used_plan) {
+  claim before rating.rate(_, store, used_plan, share) {
     is_plan_of(used_plan, options)
+      and share == options.medical_share
       and any Book.read(_, _, _, _, _) returned whole { identical(store, whole.store) }
   }
 
@@ -204,15 +204,14 @@ fn run(options: Options) {
   (joined, plan) = read_inputs(options)
 
   // Everyone is rated before anything is printed, so a refused run can't pass for a shorter one.
-  print_sheets(worksheets_for(joined, plan))
+  print_sheets(worksheets_for(joined, plan, options.medical_share))
 }
 
 // It's the plan that was read, or else just the weight and ballast that were given.
 spec fn is_plan_of(plan: Plan, options: Options) -> Bool {
   plan.split_point == options.split_point.cents
-    and plan.medical_share == options.medical_share
     and if options.plan is not none {
-      any Plan.read(_, _, _) returned found { plan == found }
+      any Plan.read(_, _) returned found { plan == found }
     } else {
       plan.is_flat and every band in plan.bands {
         band.terms.weight == options.weight

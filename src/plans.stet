@@ -1,5 +1,5 @@
 // A bureau's rating plan, which sets an employer's terms by its size.
-import ./formula { Factor, Fraction, MaxMod, Share, Terms, Weight }
+import ./formula { Factor, Fraction, MaxMod, Terms, Weight }
 import ./money { Cents }
 import ./rows { Problem, Reader }
 
@@ -13,7 +13,6 @@ pub spec fn Band.covers(self, amount: Int) -> Bool {
 
 pub type Plan {
   pub readonly split_point: Cents,
-  pub readonly medical_share: Share?,
   pub readonly bands: List<Band>,
   pub readonly is_flat: Bool,  // Its one band only holds the options, so worksheets don't show it.
 }
@@ -25,13 +24,12 @@ spec fn are_end_to_end(bands: [Band]) -> Bool {
 }
 
 // The same terms for employers of every size.
-pub fn Plan.flat(split_point: Cents, terms: Terms, medical_share: Share? = none) -> Plan {
-  Plan { split_point, medical_share, bands: [Band { from: 0, below: none, terms }], is_flat: true }
+pub fn Plan.flat(split_point: Cents, terms: Terms) -> Plan {
+  Plan { split_point, bands: [Band { from: 0, below: none, terms }], is_flat: true }
 }
 
-pub fn Plan.read(text: Str, split_point: Cents, medical_share: Share? = none) -> Plan {
+pub fn Plan.read(text: Str, split_point: Cents) -> Plan {
   claim if succeeds { result.split_point == split_point and not result.is_flat }
-  claim if succeeds { result.medical_share == medical_share }
 
   // Its bands are the file's rows, just as they were read.
   claim if succeeds {
@@ -62,7 +60,7 @@ pub fn Plan.read(text: Str, split_point: Cents, medical_share: Share? = none) ->
     any band in bands { is_band_row(band, row) }
   }
 
-  Plan.of_bands(split_point, bands, medical_share) catch flaw {
+  Plan.of_bands(split_point, bands) catch flaw {
     message = match flaw {
       :gap(amount) => "there's a gap: no band covers {amount} cents"
       :overlap(amount) => "there's an overlap: more than one band covers {amount} cents"
@@ -153,11 +151,9 @@ type Flaw = gap(Cents) | overlap(Cents) | no_top_band(Cents)
 spec fn cover_count(bands: [Band], amount: Int) -> Int { bands.count(band => band.covers(amount)) }
 
 // The bands may be in any order.
-fn Plan.of_bands(split_point: Cents, bands: [Band], medical_share: Share? = none) -> Plan {
+fn Plan.of_bands(split_point: Cents, bands: [Band]) -> Plan {
   claim if succeeds {
-    result.split_point == split_point
-      and result.medical_share == medical_share
-      and is_permutation(result.bands, bands)
+    result.split_point == split_point and is_permutation(result.bands, bands)
   }
 
   // They're accepted if they cover every amount exactly once, and otherwise refused.
@@ -189,7 +185,7 @@ fn Plan.of_bands(split_point: Cents, bands: [Band], medical_share: Share? = none
   }
 
   if uncovered_from is some(start) { fail Flaw.no_top_band(start) }
-  Plan { split_point, medical_share, bands: sorted, is_flat: false }
+  Plan { split_point, bands: sorted, is_flat: false }
 }
 
 pub fn Plan.band_for(self, expected: Cents) -> Band {

@@ -1,6 +1,6 @@
 // Rates an employer, from its claims' values as frozen at each policy's valuation date.
 import time { Date }
-import ./formula { Modification }
+import ./formula { Modification, Share }
 import ./history { Histories, Store, Valuation }
 import ./losses { Losses, is_sum }
 import ./money { Cents }
@@ -12,11 +12,18 @@ pub data Policy { id: Text, valuation_date: Date, expected: Losses, claim_ids: L
 // A claim is left out, and has no loss, if it had no valuation by its policy's valuation date.
 pub data FrozenClaim { id: Text, loss: Loss? }
 
+// The figures that turn a claim's value into a loss, in the order that they apply.
+pub data LossRules {
+  medical_share: Share?,  // This is the run's.
+  limit: Cents?,          // This is from the employer's band.
+  split_point: Cents,     // This is the plan's.
+}
+
 pub data Loss {
   valued_on: Date,
   value: Cents,
   is_medical_only: Bool,
-  before_limit: Cents,  // The value, or the plan's share of it if the claim is medical-only.
+  before_limit: Cents,  // The value, or the share of it if the claim is medical-only.
   parts: Losses,        // They add up to less than that if it's above the band's limit.
 }
 
@@ -31,20 +38,21 @@ pub data FrozenPolicy {
 pub data Rating {
   employer_id: Text,
   band: Band,
+  loss_rules: LossRules,
   policies: List<FrozenPolicy>,
   actual: Losses,
   expected: Losses,
   modification: Modification,
 }
 
-pub fn rate(employer: Employer, store: Store, plan: Plan) -> Rating {
+pub fn rate(employer: Employer, store: Store, plan: Plan, medical_share: Share? = none) -> Rating {
   claim if succeeds {
     result.employer_id == employer.id
       and result.policies.size == employer.policies.size
       and every at, policy in employer.policies { is_frozen(result.policies[at], policy) }
   }
 
-  claim if succeeds { adds_up(result, plan) }
+  claim if succeeds { adds_up(result, plan, medical_share) }
 
   // No claim counts for more than it was valued at.
   claim if succeeds {
@@ -83,12 +91,17 @@ pub fn rate(employer: Employer, store: Store, plan: Plan) -> Rating {
 
   expected = Losses.sum(employer.policies.map(policy => policy.expected))
   band = plan.band_for(expected.total)
-  limit = band.terms.loss_limit
-  policies = employer.policies.map(policy => freeze(policy, store, plan, limit))
+  loss_rules = LossRules {
+    medical_share,
+    limit: band.terms.loss_limit,
+    split_point: plan.split_point,
+  }
+
+  policies = employer.policies.map(policy => freeze(policy, store, loss_rules))
   actual = Losses.sum(policies.map(policy => policy.actual))
   proof no_policy_expects_more_than_the_total(employer.policies, policies, expected)
   modification = formula.modification(actual, expected, band.terms)
-  Rating { employer_id: employer.id, band, policies, actual, expected, modification }
+  Rating { employer_id: employer.id, band, loss_rules, policies, actual, expected, modification }
 }
 
 proof fn no_policy_expects_more_than_the_total(
@@ -103,12 +116,13 @@ proof fn no_policy_expects_more_than_the_total(
 }
 
 // The mod follows from exactly the losses that the rating lists, under the band for its size.
-pub spec fn adds_up(rating: Rating, plan: Plan) -> Bool {
+pub spec fn adds_up(rating: Rating, plan: Plan, medical_share: Share?) -> Bool {
   plan.bands.has(rating.band)
     and rating.band.covers(rating.expected.total)
-    and every policy in rating.policies {
-      policy_adds_up(policy, plan, rating.band.terms.loss_limit)
-    }
+    and rating.loss_rules.medical_share == medical_share
+    and rating.loss_rules.limit == rating.band.terms.loss_limit
+    and rating.loss_rules.split_point == plan.split_point
+    and every policy in rating.policies { policy_adds_up(policy, rating.loss_rules) }
     and is_sum(rating.actual, rating.policies.map(policy => policy.actual))
     and is_sum(rating.expected, rating.policies.map(policy => policy.expected))
     and formula.follows_formula(
@@ -116,22 +130,23 @@ pub spec fn adds_up(rating: Rating, plan: Plan) -> Bool {
     )
 }
 
-pub spec fn policy_adds_up(policy: FrozenPolicy, plan: Plan, limit: Cents?) -> Bool {
+pub spec fn policy_adds_up(policy: FrozenPolicy, rules: LossRules) -> Bool {
   every each in policy.claims {
-    if each.loss is some(loss) { follows_plan(loss, plan, limit) }
+    if each.loss is some(loss) { follows_rules(loss, rules) }
   } and is_sum(policy.actual, policy.claims.filter_map(each => each.loss?.parts))
 }
 
 // The share applies first, then the limit, and then the split point.
-pub spec fn follows_plan(loss: Loss, plan: Plan, limit: Cents?) -> Bool {
+pub spec fn follows_rules(loss: Loss, rules: LossRules) -> Bool {
   amount = loss.before_limit
-  (if loss.is_medical_only and plan.medical_share is some(share) {
+  (if loss.is_medical_only and rules.medical_share is some(share) {
     formula.is_rounded(amount, share.units * loss.value, 10_000)
   } else {
     amount == loss.value
   })
-    and loss.parts.total == (if limit is some(most) and amount > most { most } else { amount })
-    and loss.parts.primary == min(loss.parts.total, plan.split_point)
+    and loss.parts.total
+      == (if rules.limit is some(most) and amount > most { most } else { amount })
+    and loss.parts.primary == min(loss.parts.total, rules.split_point)
 }
 
 // The policy has each of its claims once, and none at a later valuation.
@@ -163,10 +178,8 @@ spec fn uses_answers(
     }
 }
 
-fn freeze(policy: Policy, store: Store, plan: Plan, limit: Cents?) -> FrozenPolicy {
-  claim if succeeds {
-    is_frozen(result, policy) and policy_adds_up(result, plan, limit)
-  }
+fn freeze(policy: Policy, store: Store, rules: LossRules) -> FrozenPolicy {
+  claim if succeeds { is_frozen(result, policy) and policy_adds_up(result, rules) }
 
   claim if succeeds {
     last Histories.values_as_of(_, claim_ids, date) returned answers
@@ -176,7 +189,7 @@ fn freeze(policy: Policy, store: Store, plan: Plan, limit: Cents?) -> FrozenPoli
   valuations = store.values_as_of(policy.claim_ids, policy.valuation_date)
   claims = List.filled_by(valuations.size, at => FrozenClaim {
     id: policy.claim_ids[at],
-    loss: valuations[at].map(valuation => loss_at(valuation, plan, limit)),
+    loss: valuations[at].map(valuation => loss_at(valuation, rules)),
   })
 
   FrozenPolicy {
@@ -188,15 +201,15 @@ fn freeze(policy: Policy, store: Store, plan: Plan, limit: Cents?) -> FrozenPoli
   }
 }
 
-fn loss_at(valuation: Valuation, plan: Plan, limit: Cents?) -> Loss {
+fn loss_at(valuation: Valuation, rules: LossRules) -> Loss {
   Valuation { valued_on, value, is_medical_only, .. } = valuation
-  before_limit = if is_medical_only and plan.medical_share is some(share) {
+  before_limit = if is_medical_only and rules.medical_share is some(share) {
     formula.share_of(value, share)
   } else {
     value
   }
 
-  limited = if limit is some(most) { min(before_limit, most) } else { before_limit }
-  parts = Losses.split(limited, plan.split_point)
+  limited = if rules.limit is some(most) { min(before_limit, most) } else { before_limit }
+  parts = Losses.split(limited, rules.split_point)
   Loss { valued_on, value, is_medical_only, before_limit, parts }
 }

@@ -48,7 +48,12 @@ test "each policy's claims are frozen at its own date" {
   expect rating.modification.hundredths == 118  // (900 + 450 + 1000) / (1000 + 1000)
 }
 
-fn rating_of(values: [Cents], generated: Plan, is_medical_only: Bool = false) -> Rating {
+fn rating_of(
+  values: [Cents],
+  generated: Plan,
+  share: Share? = none,
+  is_medical_only: Bool = false,
+) -> Rating {
   valuations = List.filled_by(values.size, at => Valuation {
     ..valued("c{at}", "2025-01-01", values[at]),
     is_medical_only,
@@ -56,7 +61,7 @@ fn rating_of(values: [Cents], generated: Plan, is_medical_only: Bool = false) ->
 
   claim_ids = valuations.map(valuation => valuation.claim_id)
   employer = Employer { id: "acme", policies: [policy("p", "2025-07-01", claim_ids)] }
-  rate(employer, Histories.load(valuations), generated)
+  rate(employer, Histories.load(valuations), generated, share)
 }
 
 test "a loss is limited before it's split, and expected losses aren't limited" {
@@ -75,23 +80,27 @@ test "a total is too large only if the limited losses don't fit" {
 }
 
 test "a medical-only claim is reduced, then limited, and then split" {
-  reducing = Plan.flat(100, Terms { weight: 0.5, ballast: 1000, loss_limit: 150 }, 0.5)
-  rating = rating_of([199, 298, 299, 301], reducing, is_medical_only: true)
+  limited = Plan.flat(100, Terms { weight: 0.5, ballast: 1000, loss_limit: 150 })
+  rating = rating_of([199, 298, 299, 301], limited, 0.5, is_medical_only: true)
   expect rating.policies[0].claims.map(each => each.loss?.parts.total) == [100, 149, 150, 150]
   expect rating.actual == Losses.of_parts(400, 149)
   expect rating.expected == Losses.of_parts(200, 300)
-  expect rating_of([149], reducing).actual.total == 149
+  expect rating_of([149], limited, 0.5).actual.total == 149
 }
 
 test "a total is too large only if the reduced losses don't fit" {
   most = Int.max_value()
-  halving = Plan.flat(500, Terms { weight: 0.5, ballast: 1000 }, 0.5)
-  expect rating_of([most, most - 1], halving, is_medical_only: true).actual.total == most
-  expect rating_of([most, most], halving, is_medical_only: true) fails losses.TooLarge {}
+  expect rating_of([most, most - 1], plan, 0.5, is_medical_only: true).actual.total == most
+  expect rating_of([most, most], plan, 0.5, is_medical_only: true) fails losses.TooLarge {}
 }
 
-fn mod_of(values: [u32], generated: Plan, is_medical_only: Bool) -> i128 {
-  rating_of(values.map(value => Cents(value)), generated, is_medical_only).modification.hundredths
+fn mod_of(values: [u32], generated: Plan, share: Share?, is_medical_only: Bool) -> i128 {
+  rating_of(
+    values.map(value => Cents(value)),
+    generated,
+    share,
+    is_medical_only,
+  ).modification.hundredths
 }
 
 // fairness.stet proves this from the store's answers on. Here the real store gives them.
@@ -101,13 +110,13 @@ test "adding a claim, and then raising it, never lowers the mod" (
   another: u32,
   split_point: Cents,
   terms: Terms,
-  medical_share: Share?,
+  share: Share?,
   is_medical_only: Bool,
 ) {
-  generated = Plan.flat(split_point, terms, medical_share)
-  with_new_claim = mod_of(others + [min(one, another)], generated, is_medical_only)
-  expect mod_of(others, generated, is_medical_only) <= with_new_claim
-  expect with_new_claim <= mod_of(others + [max(one, another)], generated, is_medical_only)
+  generated = Plan.flat(split_point, terms)
+  with_new_claim = mod_of(others + [min(one, another)], generated, share, is_medical_only)
+  expect mod_of(others, generated, share, is_medical_only) <= with_new_claim
+  expect with_new_claim <= mod_of(others + [max(one, another)], generated, share, is_medical_only)
 }
 
 test "a wrong answer from the store stops the rating" {

@@ -1,18 +1,15 @@
 // Lays out an employer's rating so that an analyst can check it by hand.
 import unicode
-import ./formula { Fraction, Share }
+import ./formula { Fraction }
 import ./losses { Losses }
 import ./money { Cents }
 import ./plans { Band, Plan }
-import ./rating { FrozenPolicy, Rating }
+import ./rating { FrozenPolicy, LossRules, Rating }
 import ./ids { printed }
 
 pub fn format(rating: Rating, plan: Plan) -> Text {
   var sections: List<Text> = [heading(rating, plan)]
-  for policy in rating.policies {
-    sections.push(policy_section(policy, plan.medical_share, rating.band.terms.loss_limit))
-  }
-
+  for policy in rating.policies { sections.push(policy_section(policy, rating.loss_rules)) }
   sections.push("All policies\n" + loss_table([], rating.actual, rating.expected))
   sections.push(calculation(rating))
   sections.join("\n")
@@ -35,7 +32,7 @@ fn band_line(band: Band) -> Text {
   "Band: {two_places(band.from)} {end}. Loss limit: {limit}. Maximum mod: {maximum}.\n"
 }
 
-fn policy_section(policy: FrozenPolicy, medical_share: Share?, loss_limit: Cents?) -> Text {
+fn policy_section(policy: FrozenPolicy, rules: LossRules) -> Text {
   var counted = List<List<Text>>(), medical = "", limited = "", left_out = ""
   for each in policy.claims {
     id = printed(each.id)
@@ -50,11 +47,11 @@ fn policy_section(policy: FrozenPolicy, medical_share: Share?, loss_limit: Cents
 
   var section = "Policy {printed(policy.id)}, valued as of {policy.valuation_date}\n"
   section.add(loss_table(counted, policy.actual, policy.expected))
-  if medical_share is some(share) and not medical.is_empty() {
+  if rules.medical_share is some(share) and not medical.is_empty() {
     section.add("  Medical only, counted at {fraction(share)}:\n{medical}")
   }
 
-  if loss_limit is some(limit) and not limited.is_empty() {
+  if rules.limit is some(limit) and not limited.is_empty() {
     section.add("  Limited to {two_places(limit)}:\n{limited}")
   }
 

@@ -78,7 +78,7 @@ test "claims above the limit are listed with their values, before those left out
 }
 
 test "medical-only claims are listed first, and as limited only if their share is above it" {
-  plan = Plan.flat(500, Terms { ..usual, loss_limit: 900 }, 0.5)
+  plan = Plan.flat(500, Terms { ..usual, loss_limit: 900 })
   book = book_of(
     "p,Acme,2026-07-01,200,400\n",
     "a,p\nb,p\nc,p\n\"d\nforged\",p\n",
@@ -87,7 +87,7 @@ test "medical-only claims are listed first, and as limited only if their share i
     marked_header,
     :marked_valuations,
   )
-  sheet = format(ratings.rate(book.employers[0], book.store, plan), plan)
+  sheet = format(ratings.rate(book.employers[0], book.store, plan, 0.5), plan)
   expect sheet.lines()[10..19] == [
     "  Medical only, counted at 0.5:",
     "    b, valued at 18.00",
