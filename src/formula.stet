@@ -35,7 +35,7 @@ pub spec fn is_rounded(rounded: Int, numerator: Int, denominator: Int) -> Bool {
   (2 * rounded - 1) * denominator <= 2 * numerator < (2 * rounded + 1) * denominator
 }
 
-// The formula, as NOTES.md gives it.
+// The formula, as README.md gives it.
 pub spec fn follows_formula(
   mod: Modification,
   actual: Losses,
@@ -104,19 +104,8 @@ fn divide_half_up(numerator: i128, denominator: i128) -> i128 {
   (2 * numerator + denominator) / (2 * denominator)
 }
 
-pub proof fn larger_losses_never_lower_the_mod(
-  smaller: Losses,
-  larger: Losses,
-  expected: Losses,
-  terms: Terms,
-) {
-  require smaller.primary <= larger.primary, smaller.excess <= larger.excess
-  require expected.total > 0 or terms.ballast > 0
-  claim modification(smaller, expected, terms).hundredths
-    <= modification(larger, expected, terms).hundredths
-}
-
-// The same rule for any two mods that follow the formula, which is what a rating claims of its own.
+// Larger losses never earn a lower mod. That holds for any two mods that follow the formula, as
+// `modification` and a rating each claim that theirs do.
 pub proof fn the_formula_keeps_order(
   smaller: Losses,
   smaller_mod: Modification,
