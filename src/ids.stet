@@ -9,7 +9,16 @@ pub type Flaw = blank_character(Char) | placeholder | nothing_visible | space_at
 // Plain spaces around a cell are dropped before this, so a space at an end is of another kind, such
 // as a no-break space.
 fn flaw_in(cell: Str) -> Flaw? {
-  if cell.chars.first_where(is_blank_character) is some(char) { return :blank_character(char) }
+  claim if result is none {
+    not is_placeholder(cell) and not cell.chars.any(is_blank_character)
+  }
+
+  for char in cell.chars {
+    invariant cell.chars.any(is_blank_character) == _rest.chars.any(is_blank_character)
+
+    if is_blank_character(char) { return :blank_character(char) }
+  }
+
   if is_placeholder(cell) { return :placeholder }
   if not cell.chars.any(is_visible) { return :nothing_visible }
   if unicode.trim(cell) != cell { return :space_at_an_end }
