@@ -2,9 +2,23 @@
 // test the command on each other subject, and end_to_end/runs.tests has their helpers.
 import server/scenarios { CommandResult, run_command, start_command }
 import ./end_to_end/model
-import ./end_to_end/runs { files, one_policy, refusal, usual, with_plan, with_rows, write_plan }
+import ./end_to_end/runs {
+  example_claims, example_file, example_policies, example_run, example_valuations, files,
+  one_policy, refusal, usual, with_plan, with_rows, write_plan,
+}
 
+const readme: Str = embed "../README.md"
 const two_to_the_63 = "9223372036854775808"
+
+test "README.md shows the example's files, and just what they print" with scenarios {
+  for name in ["policies.csv", "claims.csv", "valuations.csv", "plan.csv"] {
+    expect readme.contains("```\n{example_file(name)}```")
+  }
+
+  with_rows(example_policies, example_claims, example_valuations, () => {
+    expect readme.contains("```\n{run_command(example_run).stdout}```")
+  })
+}
 
 test "each employer gets a worksheet" with scenarios {
   with_rows("q,zinc,2026-07-01,200,400\n{one_policy}", "a,p\n", "a,2026-01-01,1300\n", () => {
