@@ -1,6 +1,6 @@
-import ./helpers { claims_header, date, marked_header, policies_header, valuations_header }
-
-pub const one_policy = "p,acme,2026-07-01,1,2\n"
+import ./helpers {
+  claims_header, date, marked_header, one_policy, policies_header, valuations_header,
+}
 
 // Reads three files that have these rows. `header` is the first line of the valuations file.
 pub fn book_of(

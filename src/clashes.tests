@@ -1,4 +1,5 @@
-import ./book { Book, book_of, one_policy }
+import ./book { Book, book_of }
+import ./helpers { one_policy }
 
 test "an id's appearance has every letter and space that shows, and nothing else" {
   expect appearance("Acme  Tools, Inc.") == "Acme  Tools, Inc."

@@ -68,3 +68,5 @@ pub const marked_header = "claim,date,value_cents,medical_only\n"
 pub const plan_header = "from_cents,below_cents,weight,ballast_cents,loss_limit_cents,max_mod\n"
 
 pub fn quoted(cell: Str) -> Text { "\"{cell.replace("\"", "\"\"")}\"" }
+
+pub const one_policy = "p,acme,2026-07-01,200,400\n"

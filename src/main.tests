@@ -1,11 +1,12 @@
 // Tests a run as a whole: its worksheets, its options and its exit codes. The files in end_to_end/
 // test the command on each other subject, and end_to_end/runs.tests has their helpers.
-import server/scenarios { CommandResult, run_command, start_command }
+import server/scenarios { run_command, start_command }
 import ./end_to_end/model
 import ./end_to_end/runs {
-  example_claims, example_file, example_policies, example_run, example_valuations, files,
-  one_policy, refusal, usual, with_plan, with_rows, write_plan,
+  example_claims, example_file, example_policies, example_run, example_valuations, files, refusal,
+  usual, with_plan, with_rows, write_plan,
 }
+import ./helpers { one_policy }
 
 const readme: Str = embed "../README.md"
 const two_to_the_63 = "9223372036854775808"

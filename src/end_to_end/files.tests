@@ -1,10 +1,10 @@
 // The files' rows: what's skipped, what's refused, and the line that a refusal names.
 import server/scenarios { CommandResult, run_command }
-import ../helpers { marked_header, policies_header, valuations_header }
+import ../helpers { marked_header, one_policy, policies_header, valuations_header }
 import ../rows
 import ./runs {
-  example_claims, example_policies, example_run, one_policy, policies_of, refusal, two_claims,
-  two_valuations, usual, with_plan, with_rows, write_plan,
+  example_claims, example_policies, example_run, policies_of, refusal, two_claims, two_valuations,
+  usual, with_plan, with_rows, write_plan,
 }
 
 test "files with no rows give no worksheets" with scenarios {

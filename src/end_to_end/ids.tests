@@ -1,10 +1,8 @@
 // The ids that are refused, alone or together, and those that are rated as written.
 import server/scenarios { CommandResult, run_command }
-import ../helpers { claims_header, policies_header, quoted }
+import ../helpers { claims_header, one_policy, policies_header, quoted }
 import ./model
-import ./runs {
-  example_run, one_policy, policies_of, refusal, two_claims, two_valuations, usual, with_rows,
-}
+import ./runs { example_run, policies_of, refusal, two_claims, two_valuations, usual, with_rows }
 
 test "strangers aren't rated as one employer under an export's placeholder" with scenarios {
   (first, second, line) = each(("#N/A", "#N/A", 2), ("123456", "1.23457E+11", 3))

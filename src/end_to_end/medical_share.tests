@@ -1,12 +1,12 @@
 // Counting a medical-only claim at a share of its value.
 import server/scenarios { CommandResult, run_command }
-import ../helpers { marked_header, valuations_header }
+import ../helpers { marked_header, one_policy, valuations_header }
 import ./drafts { Draft, FlatOptions, PlanDraft, first_distinct_id, with_ids }
 import ./model { ModelPlan }
 import ./runs {
   example_bands, example_claims, example_file, example_marked_valuations, example_plan_run,
-  example_policies, example_run, example_valuations, one_policy, policies_of, refusal, two_claims,
-  usual, with_rows, write_plan,
+  example_policies, example_run, example_valuations, policies_of, refusal, two_claims, usual,
+  with_rows, write_plan,
 }
 import ./shuffled { run_shuffled }
 

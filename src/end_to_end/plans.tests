@@ -1,11 +1,12 @@
 // Rating from a plan: its bands, their limits and their maximums.
 import server/scenarios { CommandResult, run_command }
+import ../helpers { one_policy }
 import ./drafts { Draft, FlatOptions, first_distinct_id, with_ids }
 import ./model { ModelPlan }
 import ./runs {
   example_bands, example_claims, example_file, example_plan_run, example_policies,
-  example_valuations, one_policy, policies_of, refusal, two_claims, two_valuations, with_plan,
-  with_rows, write_plan,
+  example_valuations, policies_of, refusal, two_claims, two_valuations, with_plan, with_rows,
+  write_plan,
 }
 import ./shuffled { run_shuffled }
 

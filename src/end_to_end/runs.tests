@@ -33,10 +33,9 @@ pub fn refusal(exit_code: u8, message: Str) -> CommandResult {
 
 pub const files = "p.csv c.csv v.csv"
 
-// These suit a book of a few dollars.
+// These suit a book of a few dollars, such as `one_policy`.
 pub const usual = "{files} --split-point 500 --weight 0.25 --ballast 1000"
 pub const with_plan = "{files} --split-point 500 --plan plan.csv"
-pub const one_policy = "p,acme,2026-07-01,200,400\n"
 
 // These are README.md's options, and what's in example/.
 pub const example_run = "{files} --split-point 1850000 --weight 0.2 --ballast 3000000"
