@@ -22,7 +22,8 @@ None.
 9. A run that's given a control total prints worksheets only if that file's rows add up to exactly
    that total.
 10. No row with data is ever skipped. In well-formed UTF-8 CSV, blank rows and unused columns never
-    change the output. Any other file stops the run, even for an unquoted `6" pipe` in an unused column.
+    change the output. But an unused column that breaks that form, as an unquoted `6" pipe` does, stops
+    the run.
 11. A plan is used only if its bands cover every amount from 0 up exactly once. Each employer is rated
     under the one band that its expected losses fall in, and its mod is never above that band's maximum.
 12. A plan of one band, with no limit or maximum, gives the same worksheets as its weight and ballast
